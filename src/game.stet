@@ -1,0 +1,12 @@
+// A game between two members, as a plain value.
+
+// The member who is challenged is `copper` and moves first. The challenger is `tin`.
+pub type Seat = copper | tin
+
+pub data Game { copper: Text, tin: Text }
+
+pub fn Game.seat_of(self, member_id: Str) -> Seat? {
+  claim (result is none) == (member_id != @copper and member_id != @tin)
+
+  if member_id == @copper { :copper } else if member_id == @tin { :tin } else { none }
+}
