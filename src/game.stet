@@ -1,7 +1,5 @@
 // A game between two members, as a plain value.
-
-// The member who is challenged is `copper` and moves first. The challenger is `tin`.
-pub type Seat = copper | tin
+import ./pair { Seat }
 
 pub data Game { copper: Text, tin: Text }
 
