@@ -52,3 +52,8 @@ pub fn Point.step_to(self, next: Point) -> Step {
 
   if next.y > @y { :south } else { :north }
 }
+
+// What a step costs its player. The router looks for the routes that cost least.
+pub fn Step.cost(self) -> Int {
+  if self == :drill { 3 } else { 1 }
+}
