@@ -1,6 +1,9 @@
 // A board, which always has a complete route for every pair.
-import ./grid { Point, Width }
-import ./pair { Pair, Seat }
+part moves
+
+import ./grid { Point, Step, Width }
+import ./pair { Pair, Seat, is_one_turn }
+import ./router { Job }
 
 pub type Board { pub readonly width: Width, pub readonly pairs: List<Pair> }
   claim is_sound(@width, @pairs)

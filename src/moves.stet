@@ -1,0 +1,108 @@
+// Moves, and when a board accepts one.
+part of board
+
+// `pair` is a position in the board's pairs, and the steps go on from the tip of its copper.
+pub data Move { pair: Size, steps: List<Step> }
+
+pub type Refusal =
+  | not_your_pair
+  | pair_is_finished
+  | not_one_turn
+  | off_the_board
+  | touches_copper
+  | no_way_to_finish
+
+// Returns the board as the move leaves it, or fails with a Refusal.
+pub fn Board.after(self, seat: Seat, move: Move) -> Board {
+  claim if succeeds { @may_lay(seat, move) and result.is_result_of(self, move) }
+
+  // A move along the held route needs no search, and disturbs nobody's route.
+  claim if @may_lay(seat, move) and @pairs[move.pair].holds(move.steps) {
+    succeeds and every i, pair in @pairs { result.pairs[i].route == pair.route }
+  }
+
+  pair = @pairs.get(move.pair) else fail Refusal.not_your_pair
+  if pair.owner != seat { fail Refusal.not_your_pair }
+  if pair.is_finished() { fail Refusal.pair_is_finished }
+  if not is_one_turn(move.steps) { fail Refusal.not_one_turn }
+
+  var next = if pair.holds(move.steps) { copy self } else { @rerouted_for(move) }
+  next.pairs[move.pair].laid += move.steps.size
+  next
+}
+
+pub spec fn Board.may_lay(self, seat: Seat, move: Move) -> Bool {
+  move.pair < @pairs.size
+    and @pairs[move.pair].owner == seat
+    and (move.steps == [:drill] or (1 <= move.steps.size <= 3 and not move.steps.has(:drill)))
+}
+
+// The pads and the old copper are where they were, and the new copper is exactly the move's steps.
+pub spec fn Board.is_result_of(self, was: Board, move: Move) -> Bool {
+  @width == was.width and @pairs.size == was.pairs.size and every i in 0..@pairs.size {
+    has_grown_by(was.pairs[i], @pairs[i], if i == move.pair { move.steps[..] } else { [] })
+  }
+}
+
+spec fn has_grown_by(was: Pair, now: Pair, steps: [Step]) -> Bool {
+  now.owner == was.owner
+    and now.route[now.route.size - 1] == was.route[was.route.size - 1]
+    and now.laid == was.laid + steps.size
+    and now.route[..was.laid] == was.route[..was.laid]
+    and every i in 0..steps.size {
+      now.route[was.laid + i - 1].after(steps[i]) == now.route[was.laid + i]
+    }
+}
+
+// The move that goes furthest along an unfinished pair's held route.
+pub fn Board.advance(self, pair: Size) -> Move {
+  proved require pair < @pairs.size and not @pairs[pair].is_finished()
+  claim result.pair == pair and @may_lay(@pairs[pair].owner, result)
+  claim @pairs[pair].holds(result.steps)
+
+  Move { pair, steps: @pairs[pair].advance(@width) }
+}
+
+// Returns a board with the same copper, whose held routes begin with the move.
+fn Board.rerouted_for(self, move: Move) -> Board {
+  require move.pair < @pairs.size
+  claim if succeeds { result.is_plan_for(self, move) }
+
+  var jobs = @pairs.map(pair => {
+    Job { copper: copy pair.copper(), end: pair.end(), rest: copy pair.route[pair.laid..] }
+  })
+
+  jobs[move.pair] = @job_after(move)
+  routes = router.find_routes(@width, jobs) else fail Refusal.no_way_to_finish
+  pairs = List.filled_by(@pairs.size, i => Pair { ..@pairs[i], route: routes[i] })
+  planned = Board.of(@width, pairs) else panic("the router's routes aren't sound")
+  if not planned.is_plan_for(self, move) { panic("the router changed the copper or the move") }
+  planned
+}
+
+fn Board.is_plan_for(self, was: Board, move: Move) -> Bool {
+  @width == was.width
+    and @pairs.size == was.pairs.size
+    and (every i in 0..@pairs.size { @pairs[i].is_laid_like(was.pairs[i]) })
+    and move.pair < @pairs.size
+    and @pairs[move.pair].holds(move.steps)
+}
+
+// What's left to route for the moved pair. This fails if the new copper itself can't be laid.
+fn Board.job_after(self, move: Move) -> Job {
+  pair = @pairs[move.pair]
+  var copper = copy pair.copper(), tip = pair.tip()
+  for step in move.steps {
+    if tip == pair.end() { fail Refusal.pair_is_finished }
+    tip = tip.after(step) else fail Refusal.off_the_board
+    if not tip.is_within(@width) { fail Refusal.off_the_board }
+    if copper.has(tip) or (tip != pair.end() and @is_occupied(tip)) { fail Refusal.touches_copper }
+    copper.push(tip)
+  }
+
+  Job { copper, end: pair.end(), rest: if tip == pair.end() { some([]) } else { none } }
+}
+
+fn Board.is_occupied(self, point: Point) -> Bool {
+  @pairs.any(pair => point == pair.end() or pair.copper().has(point))
+}
