@@ -53,7 +53,10 @@ pub fn Point.step_to(self, next: Point) -> Step {
   if next.y > @y { :south } else { :north }
 }
 
-// What a step costs its player. The router looks for the routes that cost least.
+// What a player pays in points. The router looks for the routes that cost least.
+pub const track_cost = 1
+pub const hole_cost = 3
+
 pub fn Step.cost(self) -> Int {
-  if self == :drill { 3 } else { 1 }
+  if self == :drill { hole_cost } else { track_cost }
 }

@@ -46,6 +46,7 @@ pub spec fn Board.is_result_of(self, was: Board, move: Move) -> Bool {
 
 spec fn has_grown_by(was: Pair, now: Pair, steps: [Step]) -> Bool {
   now.owner == was.owner
+    and now.is_twin == was.is_twin
     and now.route[now.route.size - 1] == was.route[was.route.size - 1]
     and now.laid == was.laid + steps.size
     and now.route[..was.laid] == was.route[..was.laid]

@@ -10,7 +10,8 @@ pub fn Seat.rival(self) -> Seat {
 
 // `route` runs from the first pad to the second. Its first `laid` points are copper, and the rest
 // are only held. A hole is two points in a row on opposite sides, so it takes up both.
-pub data Pair { owner: Seat, route: List<Point>, laid: Size = 1 }
+// A player's twins earn a bonus if their tracks are equally long.
+pub data Pair { owner: Seat, route: List<Point>, laid: Size = 1, is_twin: Bool = false }
   where route.size >= 2 and 1 <= laid <= route.size
 
 pub fn Pair.start(self) -> Point { @route[0] }
@@ -36,9 +37,12 @@ pub fn Pair.is_clear_of(self, other: Pair) -> Bool {
   @route.all(point => not other.route.has(point))
 }
 
-// Whether this has the same owner, pads and copper as `other`. Only their held routes may differ.
+// Whether this has the same pads and copper as `other`. Only their held routes may differ.
 pub fn Pair.is_laid_like(self, other: Pair) -> Bool {
-  @owner == other.owner and @end() == other.end() and @copper() == other.copper()
+  @owner == other.owner
+    and @is_twin == other.is_twin
+    and @end() == other.end()
+    and @copper() == other.copper()
 }
 
 // Whether the held route begins with these steps.

@@ -66,7 +66,7 @@ fn Job.found_rest(self) -> List<Point> { @rest else panic("negotiation routes ev
 fn Job.cost_of(self, rest: [Point]) -> Int {
   var total = 0, from = @tip()
   for point in rest {
-    total += if point.side == from.side { Step.north.cost() } else { Step.drill.cost() }
+    total += if point.side == from.side { grid.track_cost } else { grid.hole_cost }
     from = point
   }
 
