@@ -9,7 +9,7 @@ import ./grid { Point, Step, Width, max_width }
 // the route after the copper, up to and including `end`, or none if there isn't one yet.
 pub data Job { copper: List<Point>, end: Point, rest: List<Point>? = none } where copper.size >= 1
 
-const max_rounds = 60
+const max_rounds = 150
 const cell_count = 2 * max_width * max_width
 
 // Returns the whole route for each job. A job's `rest` is kept unless it's in the way, or a cheaper

@@ -3,7 +3,7 @@ import ./board { Board }
 import ./grid { Point, hole_cost, track_cost }
 import ./pair { Pair, Seat }
 
-const points_per_pair = 30
+const points_per_pair = 50
 const twin_bonus = 8
 
 pub fn holes(pair: Pair) -> Int {
@@ -69,7 +69,7 @@ spec fn count_steps(route: [Point], is_hole: Bool) -> Int {
 }
 
 spec fn worth(pair: Pair) -> Int {
-  30 - count_steps(pair.route, is_hole: false) - 3 * count_steps(pair.route, is_hole: true)
+  50 - count_steps(pair.route, is_hole: false) - 3 * count_steps(pair.route, is_hole: true)
 }
 
 spec fn twins_match(twins: [Pair]) -> Bool {

@@ -4,14 +4,14 @@ fn twin(owner: Seat, start: Point, letters: Str) -> Pair {
   Pair { ..routed(owner, start, letters), is_twin: true }
 }
 
-test "a pair scores 30, less 1 for each unit of track and 3 for each hole" {
+test "a pair scores 50, less 1 for each unit of track and 3 for each hole" {
   board = board_with(6, [routed(:copper, top(0, 0), "eeee"), routed(:tin, top(0, 1), "edeede")])
-  expect total(board, :copper) == 26 and total(board, :tin) == 20
+  expect total(board, :copper) == 46 and total(board, :tin) == 40
   expect leader(board) == :copper
 }
 
 test "twins earn 8 only if their tracks are equally long, whatever their holes" {
-  for (letters, expected) in [("eeee", 60), ("seen", 60), ("edeede", 54), ("ee", 54)] {
+  for (letters, expected) in [("eeee", 100), ("seen", 100), ("edeede", 94), ("ee", 94)] {
     board = board_with(6, [twin(:tin, top(0, 0), "eeee"), twin(:tin, top(0, 2), letters)])
     expect total(board, :tin) == expected and total(board, :copper) == 0
   }
@@ -25,5 +25,5 @@ test "matching a rival's twin, or a pair that isn't a twin, earns nothing" {
     routed(:tin, top(0, 3), "ee"),
   ])
 
-  expect total(board, each(Seat.all)) == 56 and leader(board) is none
+  expect total(board, each(Seat.all)) == 96 and leader(board) is none
 }
