@@ -1,12 +1,15 @@
 // A board, which always has a complete route for every pair.
 part moves
 
+import server/store
 import ./grid { Point, Step, Width }
 import ./pair { Pair, Seat, is_one_turn }
 import ./router { Job }
 
 pub type Board { pub readonly width: Width, pub readonly pairs: List<Pair> }
   claim is_sound(@width, @pairs)
+
+pub Board is store.Row
 
 // Whether all of these routes could be laid together.
 pub fn is_sound(width: Width, pairs: [Pair]) -> Bool {

@@ -1,10 +1,119 @@
-// A game between two members, as a plain value.
+// A game between two members, as a plain value: whose turn it is, and how the game ends.
+import server/store
+import ./board { Board, Move }
 import ./pair { Seat }
+import ./score
 
-pub data Game { copper: Text, tin: Text }
+const turn_time = 24h
+
+pub data Turn { seat: Seat, ends: Moment }
+pub type Phase = invited | playing(Turn) | finished | resigned(Seat)
+pub data Played { seat: Seat, move: Move, at: Moment, by_service: Bool }
+
+// `copper` and `tin` are the players' member ids.
+pub type Game {
+  pub readonly copper: Text,
+  pub readonly tin: Text,
+  pub readonly board: Board,
+  pub readonly phase: Phase = :invited,
+  pub readonly history: List<Played> = [],
+}
+  // Whoever has to move has a pair to work on, and a finished game has no pair left.
+  claim match @phase {
+    :invited => @board.has_work_for(:copper)
+    :playing(turn) => @board.has_work_for(turn.seat)
+    :finished => @board.is_finished()
+    :resigned(_) => true
+  }
+
+pub Game is store.Row
+
+// Why something can't be done at this point in the game.
+pub type OutOfTurn =
+  | not_started
+  | already_started
+  | game_is_over
+  | not_your_turn
+  | wrong_turn_number
+
+pub fn Game.new(copper: Str, tin: Str, take board: Board) -> Game {
+  require board.has_work_for(:copper)
+
+  Game { copper, tin, board }
+}
 
 pub fn Game.seat_of(self, member_id: Str) -> Seat? {
   claim (result is none) == (member_id != @copper and member_id != @tin)
+  claim if result is some(seat) { @player(seat) == member_id }
 
   if member_id == @copper { :copper } else if member_id == @tin { :tin } else { none }
+}
+
+pub fn Game.player(self, seat: Seat) -> Str {
+  if seat == :copper { @copper } else { @tin }
+}
+
+pub fn Game.turn_number(self) -> Int { @history.size + 1 }
+pub fn Game.is_over(self) -> Bool { @phase is :finished | :resigned(_) }
+
+// It's none for a draw, and until the game is over.
+pub fn Game.winner(self) -> Seat? {
+  match @phase {
+    :invited | :playing(_) => none
+    :finished => score.leader(@board)
+    :resigned(seat) => seat.rival()
+  }
+}
+
+pub fn Game.accept(edit self, seat: Seat, now: Moment) {
+  if @phase is not :invited { fail OutOfTurn.already_started }
+  if seat != :copper { fail OutOfTurn.not_your_turn }
+  @phase = :playing(Turn { seat: :copper, ends: now + turn_time })
+}
+
+// The move names its turn, so that one that's sent twice, or too late, isn't played on another.
+pub fn Game.play(edit self, seat: Seat, turn_number: Int, move: Move, now: Moment) {
+  spec is_their_turn =
+    (old @phase) is :playing(turn) and turn.seat == seat and turn_number == (old @history).size + 1
+  claim if succeeds { is_their_turn and @follows(old self, seat, move) }
+  claim if fails { self == old self }
+  claim if is_their_turn
+      and (old @board).may_lay(seat, move)
+      and (old @board).pairs[move.pair].holds(move.steps) {
+    succeeds
+  }
+
+  if @current_turn().seat != seat { fail OutOfTurn.not_your_turn }
+  if turn_number != @turn_number() { fail OutOfTurn.wrong_turn_number }
+  @record(@board.after(seat, move), Played { seat, move, at: now, by_service: false })
+}
+
+// Exactly one more move has been played, which is this one.
+spec fn Game.follows(self, was: Game, seat: Seat, move: Move) -> Bool {
+  was.board.may_lay(seat, move)
+    and @board.is_result_of(was.board, move)
+    and @history.size == was.history.size + 1
+    and @history[was.history.size].move == move
+}
+
+fn Game.current_turn(self) -> Turn {
+  match @phase {
+    :playing(turn) => turn
+    :invited => fail OutOfTurn.not_started
+    :finished | :resigned(_) => fail OutOfTurn.game_is_over
+  }
+}
+
+// Players alternate, and once one has finished all their pairs, the other takes every turn.
+fn Game.record(edit self, take board: Board, take played: Played) {
+  rival = played.seat.rival()
+  seat = if board.has_work_for(rival) { rival } else { played.seat }
+  @phase = if board.is_finished() {
+    :finished
+  } else {
+    :playing(Turn { seat, ends: played.at + turn_time })
+  }
+
+  @board = board
+  @history.push(played)
 }

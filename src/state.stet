@@ -1,6 +1,7 @@
 // The stored games, and the rules that every change to them follows.
 import server/saved_state { Tx }
 import server/store
+import ./board { Board }
 import ./game { Game }
 
 // The table is private, so that routes reach a game only through this module.
@@ -26,8 +27,8 @@ pub State is saved_state.Stored {
 }
 
 // Returns the new game's id.
-pub fn State.challenge(edit self, edit tx: Tx, rival_id: Str) -> Text {
+pub fn State.challenge(edit self, edit tx: Tx, rival_id: Str, take board: Board) -> Text {
   id = tx.new_id()
-  @games.insert(id, Game { copper: rival_id, tin: tx.user_id })
+  @games.insert(id, Game(copper: rival_id, tin: tx.user_id, board: board))
   id
 }

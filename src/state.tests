@@ -1,4 +1,5 @@
 // These tests break each rule in `State.rules` on purpose, since the routes never do.
+import ./deal
 
 // Returns whether the rules let `user_id` replace the game `was` with `now`.
 fn is_allowed(user_id: Str, was: Game?, now: Game?) -> Bool {
@@ -15,7 +16,7 @@ fn is_allowed(user_id: Str, was: Game?, now: Game?) -> Bool {
 }
 
 test "only its players can change a game" {
-  game = Game { copper: "ann", tin: "bo" }
+  game = Game("ann", "bo", deal.deal(:small, 1))
   expect is_allowed("bo", none, game) and is_allowed("ann", game, none)
   expect not is_allowed("ann", none, game) and not is_allowed("cy", game, none)
 }

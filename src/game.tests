@@ -1,0 +1,89 @@
+import random
+import ./deal
+import ./grid { Point, Step }
+import ./sketch { board_with, routed, steps, top }
+
+const noon = Moment.epoch() + 12h
+
+// Copper's pair takes one turn, and tin's takes three.
+fn short_game() -> Game {
+  Game("ann", "bo", board_with(8, [
+    routed(:copper, top(0, 0), "ee"),
+    routed(:tin, top(0, 1), "eeeeeee"),
+  ]))
+}
+
+fn started(take game: Game) -> Game {
+  game.accept(:copper, noon)
+  game
+}
+
+test "a game starts when the challenged member accepts, and they move first" {
+  var game = short_game()
+  expect game.play(:copper, 1, game.board.advance(0), noon) fails OutOfTurn.not_started
+  expect game.accept(:tin, noon) fails OutOfTurn.not_your_turn
+  game.accept(:copper, noon)
+  expect game.phase == :playing(Turn { seat: :copper, ends: noon + 24h })
+  expect game.accept(:copper, noon) fails OutOfTurn.already_started
+}
+
+test "players alternate until one has finished, and the finished board decides the winner" {
+  var game = started(short_game())
+  expect game.play(:tin, 1, game.board.advance(1), noon) fails OutOfTurn.not_your_turn
+  game.play(:copper, 1, game.board.advance(0), noon + 1h)
+  expect game.phase == :playing(Turn { seat: :tin, ends: noon + 25h })
+  for number in 2..=4 {
+    expect game.winner() is none
+    expect game.play(
+      :tin,
+      number - 1,
+      game.board.advance(1),
+      noon,
+    ) fails OutOfTurn.wrong_turn_number
+    game.play(:tin, number, game.board.advance(1), noon)
+  }
+
+  expect game.phase is :finished and game.winner() == :copper
+  expect game.play(:tin, 5, Move { pair: 1, steps: steps("s") }, noon) fails OutOfTurn.game_is_over
+}
+
+// Rebuilds the copper from the pads and the history alone, and fails if a point is used twice.
+fn replay(game: Game) -> List<List<Point>> {
+  var tracks = game.board.pairs.map(pair => List.filled(1, pair.start()))
+  for played in game.history {
+    edit track = tracks[played.move.pair]
+    for step in played.move.steps {
+      track.push(track[track.size - 1].after(step) else panic("a move left the grid"))
+    }
+  }
+
+  points = tracks.flat_map(track => copy track)
+  expect Set.of(points).size == points.size
+  tracks
+}
+
+test "whatever the players try, the game ends with every pair joined" (seed: u16) {
+  var game = started(Game("ann", "bo", deal.deal(:small, seed))), rng = random.new(seed)
+  pads = game.board.pairs.map(pair => (pair.start(), pair.end()))
+  while game.phase is :playing(turn) {
+    pair = rng.below(pads.size)
+    if game.board.pairs[pair].owner != turn.seat or game.board.pairs[pair].is_finished() {
+      continue
+    }
+
+    if rng.chance(0.2) {
+      game.play(turn.seat, game.turn_number(), game.board.advance(pair), noon)
+    } else {
+      wild = List.filled_by(rng.between(1, 3), _ => Step.all[rng.below(5)])
+      game.play(
+        turn.seat,
+        game.turn_number(),
+        Move { pair, steps: wild },
+        noon,
+      ) catch board.Refusal(_) {}
+    }
+  }
+
+  expect game.phase is :finished
+  expect replay(game).map(track => (track[0], track[track.size - 1])) == pads
+}
