@@ -1,11 +1,23 @@
 // The stored games, and the rules that every change to them follows.
+import error
+import server/http { SignedIn }
 import server/saved_state { Tx }
 import server/store
 import ./board { Board }
 import ./game { Game }
+import ./pair { Seat }
+
+data GameIndexes { player: store.Index<Text> }
+
+GameIndexes is store.Indexes<Text, Game> {
+  fn add_keys(edit self, _id: Text, game: Game) {
+    @player.add(game.copper)
+    @player.add(game.tin)
+  }
+}
 
 // The table is private, so that routes reach a game only through this module.
-pub type State { games: store.Table<Text, Game> = store.Table() }
+pub type State { games: store.Table<Text, Game, store.InMemory, GameIndexes> = store.Table() }
 pub State is store.Tables
 
 pub const database = saved_state.Database<State>.new()
@@ -26,9 +38,30 @@ pub State is saved_state.Stored {
   }
 }
 
-// Returns the new game's id.
-pub fn State.challenge(edit self, edit tx: Tx, rival_id: Str, take board: Board) -> Text {
+// A game, and the seat of the member who asked for it.
+pub data Seated { id: Text, game: Game, seat: Seat }
+
+pub fn State.game_for(self, caller: SignedIn<Text>, id: Str) -> Seated { @seated(caller.id, id) }
+
+// The caller's games, newest first.
+pub fn State.games_of(self, caller: SignedIn<Text>, cursor: Str, limit: Int) -> store.Page<Seated> {
+  @games
+    .all_with_key(it => it.player, caller.id)
+    .reversed()
+    .page(cursor, limit, (id, game) => Seated { id, game, seat: try game.seat_of(caller.id) })
+}
+
+// Other people's games get 404, as if they didn't exist.
+fn State.seated(self, member_id: Str, id: Str) -> Seated {
+  claim if succeeds { result.game.player(result.seat) == member_id }
+
+  game = error.found(@games.get(id))
+  Seated { id, seat: error.found(game.seat_of(member_id)), game }
+}
+
+pub fn State.challenge(edit self, edit tx: Tx, rival_id: Str, take board: Board) -> Seated {
   id = tx.new_id()
-  @games.insert(id, Game(copper: rival_id, tin: tx.user_id, board: board))
-  id
+  game = Game(copper: rival_id, tin: tx.user_id, board: board)
+  @games.insert(id, game)
+  Seated { id, game, seat: :tin }
 }

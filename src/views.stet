@@ -1,0 +1,118 @@
+// What players are sent. These are separate from the stored types, so that a field that's added to
+// one of those isn't sent by accident.
+import format
+import json { Json }
+import server/members { Members }
+import ./board { Board }
+import ./game { Game }
+import ./grid { Point, Step }
+import ./pair { Seat }
+import ./score
+
+// Pairs are called "A", "B" and so on, in the board's order.
+const pair_names = "ABCDEFGHIJKLMNOPQRSTUVWXYZ"
+
+pub fn pair_name(position: Size) -> Text { copy pair_names[position..position + 1] }
+
+type Status = invited | playing | finished | resigned
+
+data TurnView { number: Int, seat: Seat, ends: Moment }
+data Player { name: Text, score: Int, twins_match: Bool }
+
+pub data Summary {
+  id: Text,
+  status: Status,
+  you: Seat,
+  copper: Player,
+  tin: Player,
+  turn: TurnView?,
+  winner: Seat?,
+}
+
+pub Summary is Json { writes_null = true }
+
+// `advance` is a move's steps that are sure to be accepted. `length`, `holes` and `points` count
+// the copper and the held route together.
+data PairView {
+  name: Text,
+  owner: Seat,
+  is_twin: Bool,
+  pads: List<Point>,
+  laid: List<Point>,
+  held: List<Point>,
+  advance: List<Step>?,
+  length: Int,
+  holes: Int,
+  points: Int,
+}
+
+PairView is Json { writes_null = true }
+
+data MoveView { seat: Seat, pair: Text, steps: List<Step>, at: Moment, by_service: Bool }
+
+pub data GameView is Json {
+  summary: format.Flat<Summary>,
+  width: Int,
+  pairs: List<PairView>,
+  moves: List<MoveView>,
+}
+
+pub fn summarize(id: Str, game: Game, you: Seat, everyone: Members) -> Summary {
+  Summary {
+    id,
+    status: match game.phase {
+      :invited => :invited
+      :playing(_) => :playing
+      :finished => :finished
+      :resigned(_) => :resigned
+    },
+    you,
+    copper: show_player(game, :copper, everyone),
+    tin: show_player(game, :tin, everyone),
+    turn: if game.phase is :playing(turn) {
+      TurnView { number: game.turn_number(), seat: turn.seat, ends: turn.ends }
+    } else {
+      none
+    },
+    winner: game.winner(),
+  }
+}
+
+pub fn show(id: Str, game: Game, you: Seat, everyone: Members) -> GameView {
+  GameView {
+    summary: format.Flat(summarize(id, game, you, everyone)),
+    width: game.board.width,
+    pairs: List.filled_by(game.board.pairs.size, i => show_pair(game.board, i)),
+    moves: game.history.map(played => MoveView {
+      seat: played.seat,
+      pair: pair_name(played.move.pair),
+      steps: played.move.steps,
+      at: played.at,
+      by_service: played.by_service,
+    }),
+  }
+}
+
+fn show_player(game: Game, seat: Seat, everyone: Members) -> Player {
+  Player {
+    name: everyone.get(game.player(seat))?.name else panic("members are never removed"),
+    score: score.total(game.board, seat),
+    twins_match: score.has_matching_twins(game.board, seat),
+  }
+}
+
+fn show_pair(board: Board, position: Size) -> PairView {
+  pair = board.pairs[position]
+  PairView {
+    name: pair_name(position),
+    owner: pair.owner,
+    is_twin: pair.is_twin,
+    pads: [pair.start(), pair.end()],
+    laid: copy pair.copper(),
+    held: copy pair.route[pair.laid..],
+    advance: if pair.is_finished() { none } else { board.advance(position).steps },
+    length: score.length(pair),
+    holes: score.holes(pair),
+    points: score.points_for(pair),
+  }
+}
