@@ -1,5 +1,6 @@
 // These tests run the real server on a simulated network, disk and clock.
 import json
+import tasks
 import server/scenarios { Reply, TestClient, anonymous, as_user }
 
 with scenarios
@@ -47,5 +48,100 @@ test "a member's games are listed newest first, a page at a time" {
     expect first.text_at("games.0.id") == ids[2] and first.text_at("games.1.id") == ids[1]
     second = ann.get("/games?limit=2&from={first.text_at("next")}")
     expect second.text_at("games.0.id") == ids[0] and second.json_at("next") == "null"
+  })
+}
+
+// Ann plays copper and moves first, and Bo plays tin.
+data Duel { ann: TestClient, bo: TestClient, path: Text }
+
+fn start_duel() -> Duel {
+  (ann, bo) = (sign_up("ann"), sign_up("bo"))
+  path = "/games/{bo.post("/games", `{"rival":"ann","size":"small"}`).text_at("id")}"
+  expect ann.post("{path}/accept", "").text_at("status") == "playing"
+  Duel { ann, bo, path }
+}
+
+fn move_body(turn: Int, pair: Str, steps_json: Str) -> Text {
+  "\{\"turn\":{turn},\"pair\":\"{pair}\",\"steps\":{steps_json}}"
+}
+
+// A move that advances the first unfinished pair of the player whose turn it is.
+fn advance_body(game: Reply) -> Text {
+  for i in 0..game.int_at("pairs.size") {
+    steps = game.json_at("pairs.{i}.advance")
+    if game.text_at("pairs.{i}.owner") == game.text_at("turn.seat") and steps != "null" {
+      return move_body(game.int_at("turn.number"), game.text_at("pairs.{i}.name"), steps)
+    }
+  }
+
+  panic("the player to move has no way to advance")
+}
+
+test "two players who only advance finish the board that was held at the start" {
+  with_server(() => {
+    Duel { ann, bo, path } = start_duel()
+    first = ann.get(path)
+    var game = ann.get(path)
+    while game.text_at("status") == "playing" {
+      mover = if game.text_at("turn.seat") == "copper" { ann } else { bo }
+      game = mover.post("{path}/moves", advance_body(game))
+      expect game.status() == 200
+    }
+
+    expect game.text_at("status") == "finished" and game.json_at("turn") == "null"
+    for i in 0..6 {
+      expect game.int_at("pairs.{i}.laid.size") == 1 + first.int_at("pairs.{i}.held.size")
+    }
+
+    lead = game.int_at("copper.score") - game.int_at("tin.score")
+    expect game.json_at("copper") == first.json_at("copper")
+    expect game.json_at("winner")
+      == if lead > 0 { `"copper"` } else if lead < 0 { `"tin"` } else { "null" }
+  })
+}
+
+test "a refused move says why, and doesn't use up the turn" {
+  with_server(() => {
+    Duel { ann, bo, path } = start_duel()
+    before = ann.get(path)
+    for (client, turn, pair, steps, status, code) in [
+      (bo, 1, "D", `["drill"]`, 409, "not_your_turn"),
+      (ann, 2, "A", `["drill"]`, 409, "wrong_turn_number"),
+      (ann, 1, "D", `["drill"]`, 422, "not_your_pair"),
+      (ann, 1, "Z", `["drill"]`, 422, "not_your_pair"),
+      (ann, 1, "", `["drill"]`, 422, "not_your_pair"),
+      (ann, 1, "A", `["drill","east"]`, 422, "not_one_turn"),
+    ] {
+      reply = client.post("{path}/moves", move_body(turn, pair, steps))
+      expect reply.status() == status and reply.text_at("error") == code
+    }
+
+    expect ann.post("{path}/moves", move_body(1, "A", `["up"]`)).status() == 400
+    expect sign_up("cy").post("{path}/moves", advance_body(before)).status() == 404
+    expect ann.get(path).body == before.body
+  })
+}
+
+test "when two moves are sent for one turn, only one is played" {
+  with_server(() => {
+    Duel { ann, path, .. } = start_duel()
+    game = ann.get(path)
+    bodies = [advance_body(game), move_body(1, "B", game.json_at("pairs.1.advance"))]
+    statuses = simulate(
+      only: [],
+      () => tasks.map_index(2, i => ann.post("{path}/moves", bodies[i]).status()),
+    )
+    expect statuses.has(200) and statuses.has(409) and ann.get(path).int_at("moves.size") == 1
+  })
+}
+
+test "whatever fails, an acknowledged move is kept, and a retry doesn't play it twice" {
+  with_server(() => {
+    Duel { ann, bo, path } = start_duel()
+    (body, retrying) = (advance_body(ann.get(path)), ann.with_header("idempotency-key", "k"))
+    reply = simulate(() => retrying.post("{path}/moves", body))
+    if reply.end is :status(200) { expect ann.get(path).body == reply.body }
+    expect retrying.post("{path}/moves", body).status() == 200
+    expect bo.get(path).int_at("moves.size") == 1
   })
 }

@@ -4,7 +4,10 @@ import json { Json }
 import server/http { Created, Reply, Request, Response, SignedIn }
 import server/members { Members }
 import server/verbs { Verbs }
+import ./board { Move, Refusal }
 import ./deal { BoardSize }
+import ./game { OutOfTurn }
+import ./grid { Step }
 import ./state { Seated, database }
 import ./views { GameView, Summary }
 
@@ -12,6 +15,8 @@ pub fn add_routes(edit router: http.Router<Text>) {
   router.write("POST /games", challenge)
   router.read("GET /games", list)
   router.read("GET /games/:id", show)
+  router.write("POST /games/:id/accept", accept)
+  router.write("POST /games/:id/moves", play)
 }
 
 data Challenge is Json { rival: Text, size: BoardSize = :medium }
@@ -46,6 +51,70 @@ fn list(caller: SignedIn<Text>, request: Request, wanted: Wanted) -> Games {
 
 fn show(caller: SignedIn<Text>, id: Str) -> GameView {
   view(database.state().game_for(caller, id), database.members())
+}
+
+fn accept(caller: SignedIn<Text>, request: Request, id: Str) -> Response {
+  database.write(request, caller, (state, tx) => {
+    seated = state.accept(tx, id) catch OutOfTurn(why) { fail conflict(why) }
+    http.json_of(200, view(seated, tx.members))
+  })
+}
+
+data NewMove is Json { turn: Int, pair: Text, steps: List<Step> }
+
+fn NewMove.move(self) -> Move {
+  Move { pair: views.pair_named(@pair) else fail refused(:not_your_pair), steps: @steps }
+}
+
+fn play(caller: SignedIn<Text>, request: Request, id: Str, new: NewMove) -> Response {
+  move = new.move()
+
+  // A search that fails takes longest, and can be repeated at will, so run it first where it holds
+  // up no other writer. The change judges whose turn it is, so that a retry gets its first reply.
+  trial = database.state().game_for(caller, id)
+  request.compute(() => {
+    var game = copy trial.game
+    game.play(trial.seat, new.turn, move, Moment.epoch()) catch e {
+      if e is Refusal(why) { fail refused(why) }
+    }
+  })
+
+  database.write(request, caller, (state, tx) => {
+    seated = state.play(tx, id, new.turn, move) catch e {
+      match e {
+        Refusal(why) => fail refused(why)
+        OutOfTurn(why) => fail conflict(why)
+        error.Error(other) => fail other
+      }
+    }
+
+    http.json_of(200, view(seated, tx.members))
+  })
+}
+
+fn refused(why: Refusal) -> error.Error {
+  reason: error.Sentence = match why {
+    :not_your_pair => "you have no pair of that name"
+    :pair_is_finished => "a track ends at its second pad"
+    :not_one_turn => "a turn is one to three steps of track, or one hole"
+    :off_the_board => "that leaves the board"
+    :touches_copper => "that touches a pad, a track or a hole"
+    :no_way_to_finish => "no way was found to finish every pair after that"
+  }
+
+  error.new(422, reason, code: "{why}")
+}
+
+fn conflict(why: OutOfTurn) -> error.Error {
+  reason: error.Sentence = match why {
+    :not_started => "the challenge hasn't been accepted"
+    :already_started => "the challenge has already been accepted"
+    :game_is_over => "the game is over"
+    :not_your_turn => "it's your rival's turn"
+    :wrong_turn_number => "that isn't the number of the current turn"
+  }
+
+  error.conflict(reason, code: "{why}")
 }
 
 fn view(seated: Seated, everyone: Members) -> GameView {

@@ -3,7 +3,7 @@ import error
 import server/http { SignedIn }
 import server/saved_state { Tx }
 import server/store
-import ./board { Board }
+import ./board { Board, Move }
 import ./game { Game }
 import ./pair { Seat }
 
@@ -34,8 +34,26 @@ pub State is saved_state.Stored {
       (none, none) => true
     })
 
-    tx.guard_rule("only its players can change a game", by_a_player)
+    kept_by_a_player = tx.keeps_rule("only its players can change a game", by_a_player)
+    proved require kept_by_a_player
+
+    in_turn = games.all_changes(before.games, (_, was, now) => match (was, now) {
+      (some(game), some(next)) => next.board == game.board or is_turn_taken(game, next, tx)
+      else => true
+    })
+
+    kept_in_turn = tx.keeps_rule("a board changes only by a turn of the player to move", in_turn)
+    proved require kept_in_turn
+
+    stays_over = games.all_old_rows(before.games, game => not game.is_over())
+    kept_stays_over = tx.keeps_rule("a game that's over never changes", stays_over)
+    proved require kept_stays_over
   }
+}
+
+fn is_turn_taken(was: Game, now: Game, tx: Tx) -> Bool {
+  :playing(turn) = was.phase else return false
+  now.history.size == was.history.size + 1 and tx.user_id == was.player(turn.seat)
 }
 
 // A game, and the seat of the member who asked for it.
@@ -64,4 +82,18 @@ pub fn State.challenge(edit self, edit tx: Tx, rival_id: Str, take board: Board)
   game = Game(copper: rival_id, tin: tx.user_id, board: board)
   @games.insert(id, game)
   Seated { id, game, seat: :tin }
+}
+
+pub fn State.accept(edit self, tx: Tx, id: Str) -> Seated {
+  var seated = @seated(tx.user_id, id)
+  seated.game.accept(seated.seat, tx.now)
+  @games.put(id, seated.game)
+  seated
+}
+
+pub fn State.play(edit self, tx: Tx, id: Str, turn_number: Int, move: Move) -> Seated {
+  var seated = @seated(tx.user_id, id)
+  seated.game.play(seated.seat, turn_number, move, tx.now)
+  @games.put(id, seated.game)
+  seated
 }

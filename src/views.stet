@@ -14,6 +14,11 @@ const pair_names = "ABCDEFGHIJKLMNOPQRSTUVWXYZ"
 
 pub fn pair_name(position: Size) -> Text { copy pair_names[position..position + 1] }
 
+pub fn pair_named(name: Str) -> Size? {
+  [letter] = name.bytes else return none
+  pair_names.find(letter)
+}
+
 type Status = invited | playing | finished | resigned
 
 data TurnView { number: Int, seat: Seat, ends: Moment }
