@@ -88,6 +88,25 @@ pub fn Game.play(edit self, seat: Seat, turn_number: Int, move: Move, now: Momen
   @record(@board.after(seat, move), Played { seat, move, at: now, by_service: false })
 }
 
+// When a player's day has run out, the service advances their first unfinished pair. The next day
+// starts now, and not at the missed deadline, so an outage costs nobody more than one turn.
+pub fn Game.play_overdue_turn(edit self, now: Moment) {
+  claim if (old @phase) is :playing(turn) and turn.ends <= now {
+    @history.last() is some(played)
+      and @follows(old self, turn.seat, played.move)
+      and every i, pair in old @board.pairs { @board.pairs[i].route == pair.route }
+  } else {
+    self == old self
+  }
+
+  :playing(turn) = @phase else return
+  if now < turn.ends { return }
+  pair = @board.pairs.find_where(pair => pair.owner == turn.seat and not pair.is_finished())
+    else panic("the player to move has a pair to finish")
+  played = Played { seat: turn.seat, move: @board.advance(pair), at: now, by_service: true }
+  @record(@board.after_advance(pair), played)
+}
+
 // Exactly one more move has been played, which is this one.
 spec fn Game.follows(self, was: Game, seat: Seat, move: Move) -> Bool {
   was.board.may_lay(seat, move)

@@ -1,7 +1,8 @@
 // These tests run the real server on a simulated network, disk and clock.
 import json
 import tasks
-import server/scenarios { Reply, TestClient, anonymous, as_user }
+import time
+import server/scenarios { Reply, TestClient, anonymous, as_user, day, kill, start, wait }
 
 with scenarios
 
@@ -143,5 +144,53 @@ test "whatever fails, an acknowledged move is kept, and a retry doesn't play it 
     if reply.end is :status(200) { expect ann.get(path).body == reply.body }
     expect retrying.post("{path}/moves", body).status() == 200
     expect bo.get(path).int_at("moves.size") == 1
+  })
+}
+
+test "the service advances for a player whose day runs out" {
+  with_server(() => {
+    Duel { ann, path, .. } = start_duel()
+    before = ann.get(path)
+    wait(day - 1m)
+    expect ann.get(path).body == before.body
+    wait(2m)
+    after = ann.get(path)
+    expect after.json_at("moves.0.steps") == before.json_at("pairs.0.advance")
+    expect after.json_at("moves.0.by_service") == "true" and after.text_at("turn.seat") == "tin"
+    expect ann.post("{path}/moves", advance_body(before)).status() == 409
+  })
+}
+
+test "a game that both players abandon still ends" {
+  with_server(() => {
+    path = start_duel().path
+    wait(day * 60)
+    login = anonymous().post("/login", "name=ann&password=ann+password", :form)
+    expect as_user("ann").with_login(login).get(path).text_at("status") == "finished"
+  })
+}
+
+test "a week's outage costs one turn, and the next player gets a whole day" {
+  with_server(() => {
+    Duel { bo, path, .. } = start_duel()
+    kill()
+    wait(day * 7)
+    start([])
+    wait(day - 1m)
+    expect bo.get(path).int_at("moves.size") == 1
+  })
+}
+
+test "a move at the deadline is played by its player or the service, and never both" {
+  with_server(() => {
+    Duel { ann, path, .. } = start_duel()
+    game = ann.get(path)
+    ends = time.parse(game.text_at("turn.ends")) else panic("that isn't a time")
+    wait(ends - Clock.now() - each(0ms, 1ms, 5ms))
+    status = simulate(only: [], () => ann.post("{path}/moves", advance_body(game)).status())
+    wait(1m)
+    after = ann.get(path)
+    expect after.int_at("moves.size") == 1
+    expect status == if after.json_at("moves.0.by_service") == "true" { 409 } else { 200 }
   })
 }

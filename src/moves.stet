@@ -64,6 +64,16 @@ pub fn Board.advance(self, pair: Size) -> Move {
   Move { pair, steps: @pairs[pair].advance(@width) }
 }
 
+// Plays that move for the pair's owner, which can't go wrong.
+pub fn Board.after_advance(self, pair: Size) -> Board {
+  proved require pair < @pairs.size and not @pairs[pair].is_finished()
+  claim result.is_result_of(self, @advance(pair))
+  claim every i, was in @pairs { result.pairs[i].route == was.route }
+  claim never panics
+
+  @after(@pairs[pair].owner, @advance(pair)) catch _ { panic("an advance is never refused") }
+}
+
 // Returns a board with the same copper, whose held routes begin with the move.
 fn Board.rerouted_for(self, move: Move) -> Board {
   require move.pair < @pairs.size

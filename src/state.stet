@@ -1,18 +1,20 @@
 // The stored games, and the rules that every change to them follows.
 import error
 import server/http { SignedIn }
+import server/jobs
 import server/saved_state { Tx }
 import server/store
 import ./board { Board, Move }
 import ./game { Game }
 import ./pair { Seat }
 
-data GameIndexes { player: store.Index<Text> }
+data GameIndexes { player: store.Index<Text>, turn_ends: store.Due }
 
 GameIndexes is store.Indexes<Text, Game> {
   fn add_keys(edit self, _id: Text, game: Game) {
     @player.add(game.copper)
     @player.add(game.tin)
+    if game.phase is :playing(turn) { @turn_ends.add(turn.ends) }
   }
 }
 
@@ -29,12 +31,13 @@ pub State is saved_state.Stored {
     State { games } = after
 
     by_a_player = games.all_changes(before.games, (_, was, now) => match (was, now) {
-      (some(game), _) => game.seat_of(tx.user_id) is not none
+      (some(game), _) => game.seat_of(tx.user_id) is not none or is_service_turn(game, tx)
       (none, some(game)) => game.tin == tx.user_id
       (none, none) => true
     })
 
-    kept_by_a_player = tx.keeps_rule("only its players can change a game", by_a_player)
+    kept_by_a_player =
+      tx.keeps_rule("only its players can change a game, until a turn is overdue", by_a_player)
     proved require kept_by_a_player
 
     in_turn = games.all_changes(before.games, (_, was, now) => match (was, now) {
@@ -42,7 +45,7 @@ pub State is saved_state.Stored {
       else => true
     })
 
-    kept_in_turn = tx.keeps_rule("a board changes only by a turn of the player to move", in_turn)
+    kept_in_turn = tx.keeps_rule("a board changes one turn at a time, and in turn", in_turn)
     proved require kept_in_turn
 
     stays_over = games.all_old_rows(before.games, game => not game.is_over())
@@ -53,7 +56,13 @@ pub State is saved_state.Stored {
 
 fn is_turn_taken(was: Game, now: Game, tx: Tx) -> Bool {
   :playing(turn) = was.phase else return false
-  now.history.size == was.history.size + 1 and tx.user_id == was.player(turn.seat)
+  now.history.size == was.history.size + 1
+    and (tx.user_id == was.player(turn.seat) or is_service_turn(was, tx))
+}
+
+// A change that the service makes has no user.
+fn is_service_turn(game: Game, tx: Tx) -> Bool {
+  tx.user_id == "" and game.phase is :playing(turn) and turn.ends <= tx.now
 }
 
 // A game, and the seat of the member who asked for it.
@@ -96,4 +105,16 @@ pub fn State.play(edit self, tx: Tx, id: Str, turn_number: Int, move: Move) -> S
   seated.game.play(seated.seat, turn_number, move, tx.now)
   @games.put(id, seated.game)
   seated
+}
+
+// Runs until the server stops.
+pub fn play_overdue_turns() {
+  jobs.when_due(database, state => state.games.times(it => it.turn_ends), play_overdue_turn)
+}
+
+fn play_overdue_turn(edit state: State, edit tx: Tx, id: Str) {
+  var game = state.games.get(id) else panic("a game that's due is there")
+  if not is_service_turn(game, tx) { return }
+  game.play_overdue_turn(tx.now)
+  state.games.put(id, game)
 }

@@ -2,8 +2,10 @@
 import ./deal
 
 // Returns whether the rules let `user_id` replace the game `was` with `now`.
-fn is_allowed(user_id: Str, was: Game?, now: Game?) -> Bool {
-  var before = State {}, after = State {}, tx = saved_state.fake_tx(user_id, Moment.epoch())
+fn is_allowed(user_id: Str, was: Game?, now: Game?, elapsed: Duration = 0s) -> Bool {
+  var before = State {}
+  var after = State {}
+  var tx = saved_state.fake_tx(user_id, Moment.epoch() + elapsed)
   if was is some(game) {
     before.games.put("g", game)
     after = copy before
@@ -35,7 +37,7 @@ test "only its players can change a game" {
   expect not is_allowed("ann", none, invited()) and not is_allowed("cy", invited(), none)
 }
 
-test "a board changes only by a turn of the player to move" {
+test "a board changes one turn at a time, and in turn" {
   expect is_allowed("ann", after_turns(0), after_turns(1))
   expect not is_allowed("bo", after_turns(0), after_turns(1))
   expect not is_allowed("ann", after_turns(0), after_turns(2))
@@ -44,4 +46,10 @@ test "a board changes only by a turn of the player to move" {
 
 test "a game that's over never changes" {
   expect after_turns(999).is_over() and not is_allowed("ann", after_turns(999), none)
+}
+
+test "only the service can take a player's turn, and only once it's overdue" {
+  expect is_allowed("", after_turns(0), after_turns(1), 24h)
+  expect not is_allowed("", after_turns(0), after_turns(1), 24h - 1ms)
+  expect not is_allowed(each("bo", "cy"), after_turns(0), after_turns(1), 24h)
 }
