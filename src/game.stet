@@ -71,6 +71,14 @@ pub fn Game.accept(edit self, seat: Seat, now: Moment) {
   @phase = :playing(Turn { seat: :copper, ends: now + turn_time })
 }
 
+// A player may resign on either player's turn.
+pub fn Game.resign(edit self, seat: Seat) {
+  claim if succeeds { @winner() == seat.rival() }
+
+  _ = @current_turn()
+  @phase = :resigned(seat)
+}
+
 // The move names its turn, so that one that's sent twice, or too late, isn't played on another.
 pub fn Game.play(edit self, seat: Seat, turn_number: Int, move: Move, now: Moment) {
   spec is_their_turn =

@@ -2,6 +2,8 @@
 import json
 import tasks
 import time
+import server/access_test { Customer }
+import server/request_search
 import server/scenarios { Reply, TestClient, anonymous, as_user, day, kill, start, wait }
 
 with scenarios
@@ -193,4 +195,51 @@ test "a move at the deadline is played by its player or the service, and never b
     expect after.int_at("moves.size") == 1
     expect status == if after.json_at("moves.0.by_service") == "true" { 409 } else { 200 }
   })
+}
+
+test "either player can call off a challenge, and only one waits at a time" {
+  with_server(() => {
+    (ann, bo) = (sign_up("ann"), sign_up("bo"))
+    path = "/games/{challenge(bo, "ann").text_at("id")}"
+    expect challenge(bo, "ann").text_at("error") == "already_challenged"
+    expect ann.post("{path}/resign", "").text_at("error") == "not_started"
+    expect (if each(true, false) { ann } else { bo }).delete(path).status() == 204
+    expect ann.get(path).status() == 404 and challenge(bo, "ann").status() == 201
+  })
+}
+
+test "a player who resigns loses, and then the game never changes" {
+  with_server(() => {
+    Duel { ann, bo, path } = start_duel()
+    move = advance_body(ann.get(path))
+    expect bo.delete(path).text_at("error") == "already_started"
+    ended = bo.post("{path}/resign", "")
+    expect ended.text_at("status") == "resigned" and ended.text_at("winner") == "copper"
+    expect ann.post("{path}/resign", "").text_at("error") == "game_is_over"
+    expect ann.post("{path}/moves", move).text_at("error") == "game_is_over"
+    wait(day * 2)
+    expect bo.get(path).body == ended.body
+  })
+}
+
+// A customer is two members, who have a game under way and a challenge waiting. Every customer has
+// to send the same requests, whatever their board, so the moves are holes at pads.
+fn set_up_customer(name: Str) -> Customer {
+  (host, rival) = (sign_up(name), sign_up("{name}rival"))
+  path = "/games/{challenge(rival, name).text_at("id")}"
+  _ = host.post("{path}/accept", "")
+  _ = host.post("{path}/moves", move_body(1, "A", `["drill"]`))
+  _ = rival.post("{path}/moves", move_body(2, "E", `["drill"]`))
+  _ = challenge(rival, name)
+  Customer { people: [host, rival] }
+}
+
+// Anyone can be challenged by name, which is the one way to reach a stranger.
+test "each route keeps strangers out of a game" {
+  set_time_limit(5m)
+  access_test.run(with_server, set_up_customer, [:shared_input("POST /games", "rival")])
+}
+
+test "no sequence of requests breaks a rule or gets a 500" (seed: request_search.Seed) {
+  request_search.run(with_server, seed, set_up_customer)
 }

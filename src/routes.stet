@@ -15,8 +15,10 @@ pub fn add_routes(edit router: http.Router<Text>) {
   router.write("POST /games", challenge)
   router.read("GET /games", list)
   router.read("GET /games/:id", show)
+  router.write("DELETE /games/:id", call_off)
   router.write("POST /games/:id/accept", accept)
   router.write("POST /games/:id/moves", play)
+  router.write("POST /games/:id/resign", resign)
 }
 
 data Challenge is Json { rival: Text, size: BoardSize = :medium }
@@ -56,6 +58,20 @@ fn show(caller: SignedIn<Text>, id: Str) -> GameView {
 fn accept(caller: SignedIn<Text>, request: Request, id: Str) -> Response {
   database.write(request, caller, (state, tx) => {
     seated = state.accept(tx, id) catch OutOfTurn(why) { fail conflict(why) }
+    http.json_of(200, view(seated, tx.members))
+  })
+}
+
+fn call_off(caller: SignedIn<Text>, request: Request, id: Str) -> Response {
+  database.write(request, caller, (state, tx) => {
+    state.call_off(tx, id) catch OutOfTurn(why) { fail conflict(why) }
+    http.empty(204)
+  })
+}
+
+fn resign(caller: SignedIn<Text>, request: Request, id: Str) -> Response {
+  database.write(request, caller, (state, tx) => {
+    seated = state.resign(tx, id) catch OutOfTurn(why) { fail conflict(why) }
     http.json_of(200, view(seated, tx.members))
   })
 }

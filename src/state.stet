@@ -5,15 +5,24 @@ import server/jobs
 import server/saved_state { Tx }
 import server/store
 import ./board { Board, Move }
-import ./game { Game }
+import ./game { Game, OutOfTurn }
 import ./pair { Seat }
 
-data GameIndexes { player: store.Index<Text>, turn_ends: store.Due }
+const max_challenges = 2_000
+
+data GameIndexes {
+  player: store.Index<Text>,
+  challenger: store.Index<Text>,
+  waiting: store.Index<(Text, Text)>,  // Challenges that have no answer, by challenger and rival.
+  turn_ends: store.Due,
+}
 
 GameIndexes is store.Indexes<Text, Game> {
   fn add_keys(edit self, _id: Text, game: Game) {
     @player.add(game.copper)
     @player.add(game.tin)
+    @challenger.add(game.tin)
+    if game.phase is :invited { @waiting.add_unique((game.tin, game.copper)) }
     if game.phase is :playing(turn) { @turn_ends.add(turn.ends) }
   }
 }
@@ -89,6 +98,14 @@ fn State.seated(self, member_id: Str, id: Str) -> Seated {
 pub fn State.challenge(edit self, edit tx: Tx, rival_id: Str, take board: Board) -> Seated {
   id = tx.new_id()
   game = Game(copper: rival_id, tin: tx.user_id, board: board)
+  if @games.has_conflict(id, game) {
+    fail error.conflict("they haven't answered your last challenge", code: "already_challenged")
+  }
+
+  if @games.count_by(it => it.challenger, tx.user_id) >= max_challenges {
+    fail error.conflict("a member can start at most {max_challenges} games", code: "too_many_games")
+  }
+
   @games.insert(id, game)
   Seated { id, game, seat: :tin }
 }
@@ -96,6 +113,19 @@ pub fn State.challenge(edit self, edit tx: Tx, rival_id: Str, take board: Board)
 pub fn State.accept(edit self, tx: Tx, id: Str) -> Seated {
   var seated = @seated(tx.user_id, id)
   seated.game.accept(seated.seat, tx.now)
+  @games.put(id, seated.game)
+  seated
+}
+
+// Either player can call off a game that hasn't started.
+pub fn State.call_off(edit self, tx: Tx, id: Str) {
+  if @seated(tx.user_id, id).game.phase is not :invited { fail OutOfTurn.already_started }
+  @games.remove(id)
+}
+
+pub fn State.resign(edit self, tx: Tx, id: Str) -> Seated {
+  var seated = @seated(tx.user_id, id)
+  seated.game.resign(seated.seat)
   @games.put(id, seated.game)
   seated
 }

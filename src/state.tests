@@ -53,3 +53,13 @@ test "only the service can take a player's turn, and only once it's overdue" {
   expect not is_allowed("", after_turns(0), after_turns(1), 24h - 1ms)
   expect not is_allowed(each("bo", "cy"), after_turns(0), after_turns(1), 24h)
 }
+
+test "a member can start 2,000 games, and can still be challenged after that" {
+  var state = State {}, bo = saved_state.fake_tx("bo", Moment.epoch())
+  board = invited().board
+  for i in 1..2_000 { state.games.insert("{i}", Game("rival {i}", "bo", board)) }
+  _ = state.challenge(edit bo, "cy", board)
+  expect state.challenge(edit bo, "ann", board) fails error.Error { status: 409, .. }
+  var ann = saved_state.fake_tx("ann", Moment.epoch() + 1s)  // Ids come from the time.
+  expect state.challenge(edit ann, "bo", board).seat == :tin
+}
