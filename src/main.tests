@@ -125,6 +125,17 @@ test "a refused move says why, and doesn't use up the turn" {
   })
 }
 
+test "a preview shows just what the move then does, and saves nothing" {
+  with_server(() => {
+    Duel { ann, bo, path } = start_duel()
+    (before, drill) = (ann.get(path), move_body(1, "A", `["drill"]`))
+    previewed = ann.post("{path}/preview", drill)
+    expect previewed.int_at("pairs.0.laid.size") == 2 and ann.get(path).body == before.body
+    expect bo.post("{path}/preview", drill).text_at("error") == "not_your_turn"
+    expect ann.post("{path}/moves", drill).json_at("pairs") == previewed.json_at("pairs")
+  })
+}
+
 test "when two moves are sent for one turn, only one is played" {
   with_server(() => {
     Duel { ann, path, .. } = start_duel()

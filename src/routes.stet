@@ -17,6 +17,7 @@ pub fn add_routes(edit router: http.Router<Text>) {
   router.read("GET /games/:id", show)
   router.write("DELETE /games/:id", call_off)
   router.write("POST /games/:id/accept", accept)
+  router.read("POST /games/:id/preview", preview)
   router.write("POST /games/:id/moves", play)
   router.write("POST /games/:id/resign", resign)
 }
@@ -82,21 +83,33 @@ fn NewMove.move(self) -> Move {
   Move { pair: views.pair_named(@pair) else fail refused(:not_your_pair), steps: @steps }
 }
 
-fn play(caller: SignedIn<Text>, request: Request, id: Str, new: NewMove) -> Response {
-  move = new.move()
+// Shows the game as a move would leave it, and saves nothing.
+fn preview(caller: SignedIn<Text>, request: Request, id: Str, new: NewMove) -> GameView {
+  view(try_move(caller, request, id, new), database.members())
+}
 
+fn try_move(caller: SignedIn<Text>, request: Request, id: Str, new: NewMove) -> Seated {
+  (seated, move, now) = (database.state().game_for(caller, id), new.move(), Clock.now())
+  request.compute(() => {
+    var game = copy seated.game
+    game.play(seated.seat, new.turn, move, now) catch e {
+      match e {
+        Refusal(why) => fail refused(why)
+        OutOfTurn(why) => fail conflict(why)
+      }
+    }
+
+    Seated { ..seated, game }
+  })
+}
+
+fn play(caller: SignedIn<Text>, request: Request, id: Str, new: NewMove) -> Response {
   // A search that fails takes longest, and can be repeated at will, so run it first where it holds
   // up no other writer. The change judges whose turn it is, so that a retry gets its first reply.
-  trial = database.state().game_for(caller, id)
-  request.compute(() => {
-    var game = copy trial.game
-    game.play(trial.seat, new.turn, move, Moment.epoch()) catch e {
-      if e is Refusal(why) { fail refused(why) }
-    }
-  })
+  _ = try_move(caller, request, id, new) catch error.Error { status: 409, .. } {}
 
   database.write(request, caller, (state, tx) => {
-    seated = state.play(tx, id, new.turn, move) catch e {
+    seated = state.play(tx, id, new.turn, new.move()) catch e {
       match e {
         Refusal(why) => fail refused(why)
         OutOfTurn(why) => fail conflict(why)
