@@ -37,6 +37,8 @@ test "both players see the same board, and nobody else sees it" {
     expect seen.text_at("status") == "invited" and seen.text_at("tin.name") == "bo"
     expect seen.int_at("width") == 8 and seen.int_at("pairs.size") == 6
     expect seen.json_at("pairs") == made.json_at("pairs")
+    expect ann.get("{path}/board").contains("D  tin twin")
+      and cy.get("{path}/board").status() == 404
     expect cy.get(path).status() == 404 and cy.get("/games").int_at("games.size") == 0
   })
 }

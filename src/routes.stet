@@ -6,6 +6,7 @@ import server/members { Members }
 import server/verbs { Verbs }
 import ./board { Move, Refusal }
 import ./deal { BoardSize }
+import ./diagram
 import ./game { OutOfTurn }
 import ./grid { Step }
 import ./state { Seated, database }
@@ -15,6 +16,7 @@ pub fn add_routes(edit router: http.Router<Text>) {
   router.write("POST /games", challenge)
   router.read("GET /games", list)
   router.read("GET /games/:id", show)
+  router.read("GET /games/:id/board", draw)
   router.write("DELETE /games/:id", call_off)
   router.write("POST /games/:id/accept", accept)
   router.read("POST /games/:id/preview", preview)
@@ -54,6 +56,10 @@ fn list(caller: SignedIn<Text>, request: Request, wanted: Wanted) -> Games {
 
 fn show(caller: SignedIn<Text>, id: Str) -> GameView {
   view(database.state().game_for(caller, id), database.members())
+}
+
+fn draw(caller: SignedIn<Text>, id: Str) -> Response {
+  http.text(200, diagram.draw(database.state().game_for(caller, id).game.board))
 }
 
 fn accept(caller: SignedIn<Text>, request: Request, id: Str) -> Response {
