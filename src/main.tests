@@ -134,6 +134,7 @@ test "a preview shows just what the move then does, and saves nothing" {
     previewed = ann.post("{path}/preview", drill)
     expect previewed.int_at("pairs.0.laid.size") == 2 and ann.get(path).body == before.body
     expect bo.post("{path}/preview", drill).text_at("error") == "not_your_turn"
+    expect sign_up("cy").post("{path}/preview", drill).status() == 404
     expect ann.post("{path}/moves", drill).json_at("pairs") == previewed.json_at("pairs")
   })
 }
@@ -241,6 +242,7 @@ fn set_up_customer(name: Str) -> Customer {
   (host, rival) = (sign_up(name), sign_up("{name}rival"))
   path = "/games/{challenge(rival, name).text_at("id")}"
   _ = host.post("{path}/accept", "")
+  _ = host.post("{path}/preview", move_body(1, "A", `["drill"]`))
   _ = host.post("{path}/moves", move_body(1, "A", `["drill"]`))
   _ = rival.post("{path}/moves", move_body(2, "E", `["drill"]`))
   _ = challenge(rival, name)
@@ -254,5 +256,6 @@ test "each route keeps strangers out of a game" {
 }
 
 test "no sequence of requests breaks a rule or gets a 500" (seed: request_search.Seed) {
+  set_time_limit(5m)
   request_search.run(with_server, seed, set_up_customer)
 }
