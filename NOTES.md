@@ -21,3 +21,18 @@ SPEC.md is a brief. These are the readings that the program takes, until the own
 5. Nobody takes my turn, apart from the service once my day has run out, and no turn is played twice.
 6. The score comes from the finished board alone, and a game that's over never changes.
 7. Only its two players can see or change a game.
+
+## Other rules
+- Once a player has finished all their pairs, the other takes every turn.
+- On an overdue turn, the service advances the player's first unfinished pair as far as a turn
+  allows. The next day starts then, so an outage costs at most one turn. A move that arrives after
+  the deadline still counts if the service hasn't played yet.
+- A held route is the cheapest that the service found, and doesn't aim for the twins' bonus. Both
+  players see all of them. The routes held at the start needn't score the same for both.
+- A hole adds nothing to a track's length, and can be drilled at a pad.
+- A track can't touch itself or another pair of the same player, or go on past its second pad.
+- Equal scores are a draw. A player who resigns loses, whatever the scores.
+- Anyone can sign up, and challenge any other member by name. A challenge waits until it's answered
+  or withdrawn, and a member can have only one waiting for each rival.
+- A member can start 2,000 games. Challenges that were called off don't count.
+- Accounts, and games that have started, are never deleted.
