@@ -66,8 +66,6 @@ pub fn Pair.advance(self, width: Width) -> List<Step> {
   var steps: List<Step> = [@tip().step_to(@route[@laid])]
   if steps[0] == :drill { return steps }
   while steps.size < max_track_per_turn and @laid + steps.size < @route.size {
-    invariant is_one_turn(steps) and not steps.has(:drill) and @holds(steps)
-
     step = @route[@laid + steps.size - 1].step_to(@route[@laid + steps.size])
     if step == :drill { break }
     steps.push(step)

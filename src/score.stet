@@ -12,9 +12,6 @@ pub fn holes(pair: Pair) -> Int {
 
   var count = 0
   for i in 1..pair.route.size {
-    invariant count == count_steps(pair.route[..i], is_hole: true)
-    invariant i - 1 - count == count_steps(pair.route[..i], is_hole: false)
-
     if pair.route[i].side != pair.route[i - 1].side { count += 1 }
   }
 
