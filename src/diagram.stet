@@ -93,5 +93,6 @@ fn draw_side(tiles: Map<Point, Tile>, width: Width, side: Side) -> List<Text> {
 fn describe(pair: Pair, name: Str) -> Text {
   kind = "{pair.owner}{if pair.is_twin { " twin" } else { "" }}".pad_end(11)
   route = "length {score.length(pair)}, {score.holes(pair).with_noun("hole", "holes")}"
-  "{name}  {kind}  {route}, {score.points_for(pair)} points{if pair.is_finished() { ", finished" } else { "" }}"
+  progress = if pair.is_finished() { ", finished" } else { "" }
+  "{name}  {kind}  {route}, {score.points_for(pair)} points{progress}"
 }
