@@ -1,7 +1,7 @@
 // A game between two members, as a plain value: whose turn it is, and how the game ends.
 import server/store
 import ./board { Board, Move }
-import ./pair { Seat }
+import ./pair { Pair, Seat }
 import ./score
 
 const turn_time = 24h
@@ -45,6 +45,7 @@ pub fn Game.new(copper: Str, tin: Str, take board: Board) -> Game {
 pub fn Game.seat_of(self, member_id: Str) -> Seat? {
   claim (result is none) == (member_id != @copper and member_id != @tin)
   claim if result is some(seat) { @player(seat) == member_id }
+  claim (result == :copper) == (member_id == @copper)
 
   if member_id == @copper { :copper } else if member_id == @tin { :tin } else { none }
 }
@@ -58,6 +59,14 @@ pub fn Game.is_over(self) -> Bool { @phase is :finished | :resigned(_) }
 
 // It's none for a draw, and until the game is over.
 pub fn Game.winner(self) -> Seat? {
+  claim every seat: Seat {
+    (result == seat) == match @phase {
+      :invited | :playing(_) => false
+      :finished => score.total(@board, seat) > score.total(@board, seat.rival())
+      :resigned(loser) => seat != loser
+    }
+  }
+
   match @phase {
     :invited | :playing(_) => none
     :finished => score.leader(@board)
@@ -66,6 +75,10 @@ pub fn Game.winner(self) -> Seat? {
 }
 
 pub fn Game.accept(edit self, seat: Seat, now: Moment) {
+  claim succeeds == ((old @phase) is :invited and seat == :copper)
+  claim if succeeds { @is_turn_of(:copper, from: now) } else { @phase == old @phase }
+  claim @differs_only_in_phase(old self)
+
   if @phase is not :invited { fail OutOfTurn.already_started }
   if seat != :copper { fail OutOfTurn.not_your_turn }
   @phase = :playing(Turn { seat: :copper, ends: now + turn_time })
@@ -73,7 +86,10 @@ pub fn Game.accept(edit self, seat: Seat, now: Moment) {
 
 // A player may resign on either player's turn.
 pub fn Game.resign(edit self, seat: Seat) {
+  claim succeeds == ((old @phase) is :playing(_))
   claim if succeeds { @winner() == seat.rival() }
+  claim @phase == if succeeds { :resigned(seat) } else { old @phase }
+  claim @differs_only_in_phase(old self)
 
   _ = @current_turn()
   @phase = :resigned(seat)
@@ -83,7 +99,10 @@ pub fn Game.resign(edit self, seat: Seat) {
 pub fn Game.play(edit self, seat: Seat, turn_number: Int, move: Move, now: Moment) {
   spec is_their_turn =
     (old @phase) is :playing(turn) and turn.seat == seat and turn_number == (old @history).size + 1
-  claim if succeeds { is_their_turn and @follows(old self, seat, move) }
+  claim if succeeds {
+    is_their_turn and @follows(old self, Played { seat, move, at: now, by_service: false })
+  }
+
   claim if fails { self == old self }
   claim if is_their_turn
       and (old @board).may_lay(seat, move)
@@ -101,7 +120,12 @@ pub fn Game.play(edit self, seat: Seat, turn_number: Int, move: Move, now: Momen
 pub fn Game.play_overdue_turn(edit self, now: Moment) {
   claim if (old @phase) is :playing(turn) and turn.ends <= now {
     @history.last() is some(played)
-      and @follows(old self, turn.seat, played.move)
+      and played.seat == turn.seat
+      and played.at == now
+      and played.by_service
+      and @follows(old self, played)
+      and played.move == (old @board).advance(played.move.pair)
+      and not (old @board.pairs)[..played.move.pair].any(pair => is_work_for(pair, turn.seat))
       and every i, pair in old @board.pairs { @board.pairs[i].route == pair.route }
   } else {
     self == old self
@@ -115,12 +139,36 @@ pub fn Game.play_overdue_turn(edit self, now: Moment) {
   @record(@board.after_advance(pair), played)
 }
 
-// Exactly one more move has been played, which is this one.
-spec fn Game.follows(self, was: Game, seat: Seat, move: Move) -> Bool {
-  was.board.may_lay(seat, move)
-    and @board.is_result_of(was.board, move)
-    and @history.size == was.history.size + 1
-    and @history[was.history.size].move == move
+// Exactly one more move has been played, which is this one, and the turn has passed on.
+spec fn Game.follows(self, was: Game, played: Played) -> Bool {
+  @copper == was.copper
+    and @tin == was.tin
+    and was.board.may_lay(played.seat, played.move)
+    and @board.is_result_of(was.board, played.move)
+    and @history == was.history + [played]
+    and @has_passed_turn(played)
+}
+
+// The mover goes again only if nobody else has a pair to finish.
+spec fn Game.has_passed_turn(self, played: Played) -> Bool {
+  unfinished = @board.pairs.filter(pair => pair.laid < pair.route.size)
+  if unfinished.size == 0 { return @phase is :finished }
+  @phase is :playing(turn)
+    and @is_turn_of(turn.seat, from: played.at)
+    and (turn.seat == played.seat) == unfinished.all(pair => pair.owner == played.seat)
+}
+
+// This player has a whole day to move.
+spec fn Game.is_turn_of(self, seat: Seat, from: Moment) -> Bool {
+  @phase is :playing(turn) and turn.seat == seat and turn.ends == from + 24h
+}
+
+spec fn Game.differs_only_in_phase(self, was: Game) -> Bool {
+  @copper == was.copper and @tin == was.tin and @board == was.board and @history == was.history
+}
+
+spec fn is_work_for(pair: Pair, seat: Seat) -> Bool {
+  pair.owner == seat and pair.laid < pair.route.size
 }
 
 fn Game.current_turn(self) -> Turn {

@@ -47,6 +47,31 @@ test "players alternate until one has finished, and the finished board decides t
   expect game.play(:tin, 5, Move { pair: 1, steps: steps("s") }, noon) fails OutOfTurn.game_is_over
 }
 
+test "the higher score wins, whoever finishes first, and equal scores are a draw" {
+  for (letters, winner) in [("e", some(Seat.tin)), ("ee", none), ("eee", some(Seat.copper))] {
+    board = board_with(8, [routed(:copper, top(0, 0), "ee"), routed(:tin, top(0, 1), letters)])
+    var game = started(Game("ann", "bo", board))
+    game.play(:copper, 1, game.board.advance(0), noon)
+    game.play(:tin, 2, game.board.advance(1), noon)
+    expect game.phase is :finished and game.winner() == winner
+  }
+}
+
+test "the service leaves a game alone until its deadline, and then passes the turn on" {
+  var game = short_game()
+  game.play_overdue_turn(noon + 48h)
+  expect game == short_game()
+  game.accept(:copper, noon)
+  game.play_overdue_turn(noon + 24h - 1ms)
+  expect game == started(short_game())
+
+  now = noon + each(24h, 1000h)
+  game.play_overdue_turn(now)
+  move = Move { pair: 0, steps: steps("ee") }
+  expect game.history == [Played { seat: :copper, move, at: now, by_service: true }]
+  expect game.phase == :playing(Turn { seat: :tin, ends: now + 24h })
+}
+
 // Rebuilds the copper from the pads and the history alone, and fails if a point is used twice.
 fn replay(game: Game) -> List<List<Point>> {
   var tracks = game.board.pairs.map(pair => List.filled(1, pair.start()))

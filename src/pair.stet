@@ -5,6 +5,8 @@ import ./grid { Point, Step, Width }
 pub type Seat = copper | tin
 
 pub fn Seat.rival(self) -> Seat {
+  claim result != self
+
   if self == :copper { :tin } else { :copper }
 }
 
