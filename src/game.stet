@@ -131,6 +131,8 @@ pub fn Game.play_overdue_turn(edit self, now: Moment) {
     self == old self
   }
 
+  claim never panics
+
   :playing(turn) = @phase else return
   if now < turn.ends { return }
   pair = @board.pairs.find_where(pair => pair.owner == turn.seat and not pair.is_finished())
