@@ -21,6 +21,13 @@ pub fn Board.after(self, seat: Seat, move: Move) -> Board {
     succeeds and every i, pair in @pairs { result.pairs[i].route == pair.route }
   }
 
+  // Any other move is refused only if it's impossible, or if the router was asked and found no way.
+  claim if fails Refusal.no_way_to_finish {
+    router.find_routes returned none
+  } else if fails {
+    not @may_lay(seat, move) or @is_impossible(move)
+  }
+
   pair = @pairs.get(move.pair) else fail Refusal.not_your_pair
   if pair.owner != seat { fail Refusal.not_your_pair }
   if pair.is_finished() { fail Refusal.pair_is_finished }
@@ -42,6 +49,11 @@ pub spec fn Board.is_result_of(self, was: Board, move: Move) -> Bool {
   @width == was.width and @pairs.size == was.pairs.size and every i in 0..@pairs.size {
     has_grown_by(was.pairs[i], @pairs[i], if i == move.pair { move.steps[..] } else { [] })
   }
+}
+
+// No board at all has this one's copper and the move's, however the rest is routed.
+pub spec fn Board.is_impossible(self, move: Move) -> Bool {
+  every next: Board { not next.is_result_of(self, move) }
 }
 
 spec fn has_grown_by(was: Pair, now: Pair, steps: [Step]) -> Bool {
@@ -78,6 +90,18 @@ pub fn Board.after_advance(self, pair: Size) -> Board {
 fn Board.rerouted_for(self, move: Move) -> Board {
   require move.pair < @pairs.size
   claim if succeeds { result.is_plan_for(self, move) }
+  claim if fails Refusal.no_way_to_finish {
+    router.find_routes returned none
+  } else if fails {
+    @is_impossible(move)
+  }
+
+  // The router is given the real problem, with the whole board and nothing extra in its way.
+  claim before router.find_routes(width, asked) {
+    width == @width and asked.size == @pairs.size and every i, job in asked {
+      is_job_for(job, @pairs[i], if i == move.pair { move.steps[..] } else { [] })
+    }
+  }
 
   var jobs = @pairs.map(pair => {
     Job { copper: copy pair.copper(), end: pair.end(), rest: copy pair.route[pair.laid..] }
@@ -91,6 +115,19 @@ fn Board.rerouted_for(self, move: Move) -> Board {
   planned
 }
 
+// The job has the pair's pads and its copper, with these steps laid on the end.
+spec fn is_job_for(job: Job, pair: Pair, steps: [Step]) -> Bool {
+  job.end == pair.route[pair.route.size - 1] and is_extension(job.copper, pair, steps)
+}
+
+spec fn is_extension(copper: [Point], pair: Pair, steps: [Step]) -> Bool {
+  copper.size == pair.laid + steps.size
+    and copper[..pair.laid] == pair.route[..pair.laid]
+    and every i in 0..steps.size {
+      copper[pair.laid + i - 1].after(steps[i]) == copper[pair.laid + i]
+    }
+}
+
 fn Board.is_plan_for(self, was: Board, move: Move) -> Bool {
   @width == was.width
     and @pairs.size == was.pairs.size
@@ -101,9 +138,19 @@ fn Board.is_plan_for(self, was: Board, move: Move) -> Bool {
 
 // What's left to route for the moved pair. This fails if the new copper itself can't be laid.
 fn Board.job_after(self, move: Move) -> Job {
+  require move.pair < @pairs.size
+  claim if succeeds { is_job_for(result, @pairs[move.pair], move.steps) }
+  claim if fails { @is_impossible(move) }
+  claim never fails Refusal.no_way_to_finish
+
   pair = @pairs[move.pair]
   var copper = copy pair.copper(), tip = pair.tip()
-  for step in move.steps {
+  for done, step in move.steps {
+    invariant is_extension(copper, pair, move.steps[..done]) and tip == copper[copper.size - 1]
+    invariant every next: Board {
+      if next.is_result_of(self, move) { next.pairs[move.pair].route[..copper.size] == copper }
+    }
+
     if tip == pair.end() { fail Refusal.pair_is_finished }
     tip = tip.after(step) else fail Refusal.off_the_board
     if not tip.is_within(@width) { fail Refusal.off_the_board }
