@@ -18,6 +18,16 @@ fn started(take game: Game) -> Game {
   game
 }
 
+// A Game with its fields open, for tests that need one that its methods would never make.
+pub data Forgery { copper: Text, tin: Text, board: Board, phase: Phase, history: List<Played> }
+
+pub fn forged(take game: Game, change: fn(edit Forgery)) -> Game {
+  Game { copper, tin, board, phase, history } = take game
+  var it = Forgery { copper, tin, board, phase, history }
+  change(edit it)
+  Game { copper: it.copper, tin: it.tin, board: it.board, phase: it.phase, history: it.history }
+}
+
 test "a game starts when the challenged member accepts, and they move first" {
   var game = short_game()
   expect game.play(:copper, 1, game.board.advance(0), noon) fails OutOfTurn.not_started

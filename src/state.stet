@@ -1,4 +1,6 @@
 // The stored games, and the rules that every change to them follows.
+part rules
+
 import error
 import server/http { SignedIn }
 import server/jobs
@@ -49,6 +51,35 @@ pub State is saved_state.Stored {
       tx.keeps_rule("only its players can change a game, until a turn is overdue", by_a_player)
     proved require kept_by_a_player
 
+    starts_fresh = games.all_changes(before.games, (_, was, now) => match (was, now) {
+      (none, some(game)) => is_fresh_challenge(game)
+      else => true
+    })
+
+    kept_starts_fresh = tx.keeps_rule("a game begins as a challenge, on a bare board", starts_fresh)
+    proved require kept_starts_fresh
+
+    on_record = games.all_changes(before.games, (_, was, now) => match (was, now) {
+      (some(game), some(next)) => next.copper == game.copper
+        and next.tin == game.tin
+        and next.history.starts_with(game.history)
+      (some(game), none) => game.phase is :invited
+      (none, _) => true
+    })
+
+    kept_on_record = tx.keeps_rule("a game, its players and its moves stay on record", on_record)
+    proved require kept_on_record
+
+    fair_phase = games.all_changes(before.games, (_, was, now) => match (was, now) {
+      (some(game), some(next)) if has_new_moves(game, next) => is_turn_passed(game, next, tx)
+      (some(game), some(next)) => is_phase_chosen(game, next, tx)
+      else => true
+    })
+
+    kept_fair_phase =
+      tx.keeps_rule("a turn lasts until a move, a resignation or its deadline", fair_phase)
+    proved require kept_fair_phase
+
     in_turn = games.all_changes(before.games, (_, was, now) => match (was, now) {
       (some(game), some(next)) => next.board == game.board or is_turn_taken(game, next, tx)
       else => true
@@ -61,17 +92,6 @@ pub State is saved_state.Stored {
     kept_stays_over = tx.keeps_rule("a game that's over never changes", stays_over)
     proved require kept_stays_over
   }
-}
-
-fn is_turn_taken(was: Game, now: Game, tx: Tx) -> Bool {
-  :playing(turn) = was.phase else return false
-  now.history.size == was.history.size + 1
-    and (tx.user_id == was.player(turn.seat) or is_service_turn(was, tx))
-}
-
-// A change that the service makes has no user.
-fn is_service_turn(game: Game, tx: Tx) -> Bool {
-  tx.user_id == "" and game.phase is :playing(turn) and turn.ends <= tx.now
 }
 
 // A game, and the seat of the member who asked for it.
@@ -96,6 +116,8 @@ fn State.seated(self, member_id: Str, id: Str) -> Seated {
 }
 
 pub fn State.challenge(edit self, edit tx: Tx, rival_id: Str, take board: Board) -> Seated {
+  require board.pairs.all(pair => pair.laid == 1)
+
   id = tx.new_id()
   game = Game(copper: rival_id, tin: tx.user_id, board: board)
   if @games.has_conflict(id, game) {

@@ -1,5 +1,6 @@
 // These tests break each rule in `State.rules` on purpose, since the routes never do.
 import ./deal
+import ./game { Phase, Turn, forged }
 
 // Returns whether the rules let `user_id` replace the game `was` with `now`.
 fn is_allowed(user_id: Str, was: Game?, now: Game?, elapsed: Duration = 0s) -> Bool {
@@ -32,9 +33,72 @@ fn after_turns(turns: Int) -> Game {
   game
 }
 
+fn in_phase(game: Game, phase: Phase) -> Game { forged(game, it => it.phase = phase) }
+
+fn turn_of(seat: Seat, lasts: Duration = 24h) -> Phase {
+  :playing(Turn { seat, ends: Moment.epoch() + lasts })
+}
+
 test "only its players can change a game" {
   expect is_allowed("bo", none, invited()) and is_allowed("ann", invited(), after_turns(0))
   expect not is_allowed("ann", none, invited()) and not is_allowed("cy", invited(), none)
+}
+
+test "a game begins as a challenge to someone else, on a bare board" {
+  expect not is_allowed("bo", none, after_turns(0))
+  expect not is_allowed("bo", none, forged(invited(), it => it.copper = "bo"))
+  expect not is_allowed("bo", none, forged(invited(), it => it.board = after_turns(1).board))
+  expect not is_allowed("bo", none, forged(invited(), it => it.history = after_turns(1).history))
+}
+
+test "a challenge can be removed, but not a game that has started" {
+  expect is_allowed(each("ann", "bo"), invited(), none)
+  expect not is_allowed(each("ann", "bo", ""), after_turns(each(0, 3)), none, 24h)
+}
+
+test "a game keeps its players" {
+  (user_id, game) = (each("ann", "bo"), each(invited(), after_turns(2)))
+  expect not is_allowed(user_id, game, forged(game, it => it.copper = "cy"))
+  expect not is_allowed(user_id, game, forged(game, it => it.tin = "cy"))
+}
+
+test "earlier moves aren't dropped or rewritten, even along with a fair move" {
+  game = after_turns(2)
+  expect not is_allowed("ann", game, forged(game, it => it.history.truncate(1)))
+  next = after_turns(each(2, 3))
+  expect is_allowed("ann", game, next)
+  expect not is_allowed("ann", game, forged(next, it => it.history[1].by_service = true))
+}
+
+test "only the challenged member can accept, and then they have a day to move" {
+  expect not is_allowed("bo", invited(), after_turns(0))
+  phase = each(turn_of(:tin), turn_of(:copper, 23h), turn_of(:copper, 25h), Phase.resigned(:copper))
+  expect not is_allowed("ann", invited(), in_phase(invited(), phase))
+}
+
+test "nobody can resign in another's name" {
+  (game, user_id) = (after_turns(each(0, 1)), each("ann", "bo", ""))
+  expect is_allowed(user_id, game, in_phase(game, :resigned(:copper)), 24h) == (user_id == "ann")
+  expect is_allowed(user_id, game, in_phase(game, :resigned(:tin)), 24h) == (user_id == "bo")
+}
+
+test "without a move, nobody can shift a deadline, pass a turn or go back to the challenge" {
+  game = after_turns(0)
+  phase = each(turn_of(:copper, 0s), turn_of(:copper, 48h), turn_of(:tin), Phase.invited)
+  expect not is_allowed(each("ann", "bo", ""), game, in_phase(game, phase), 24h)
+}
+
+test "a move gives the rival the next turn, and a whole day for it" {
+  expect is_allowed("ann", after_turns(0), in_phase(after_turns(1), turn_of(:tin)))
+  phase = each(
+    turn_of(:copper),
+    turn_of(:tin, 24h - 1ms),
+    turn_of(:tin, 25h),
+    Phase.resigned(:tin),
+    Phase.invited,
+  )
+
+  expect not is_allowed("ann", after_turns(0), in_phase(after_turns(1), phase))
 }
 
 test "a board changes one turn at a time, and in turn" {
@@ -48,10 +112,19 @@ test "a game that's over never changes" {
   expect after_turns(999).is_over() and not is_allowed("ann", after_turns(999), none)
 }
 
+// The game as it would be if the service played the first turn at this time, overdue or not.
+fn after_service_turn(elapsed: Duration) -> Game {
+  forged(after_turns(1), it => {
+    it.phase = turn_of(:tin, elapsed + 24h)
+    it.history[0].at = Moment.epoch() + elapsed
+    it.history[0].by_service = true
+  })
+}
+
 test "only the service can take a player's turn, and only once it's overdue" {
-  expect is_allowed("", after_turns(0), after_turns(1), 24h)
-  expect not is_allowed("", after_turns(0), after_turns(1), 24h - 1ms)
-  expect not is_allowed(each("bo", "cy"), after_turns(0), after_turns(1), 24h)
+  expect is_allowed("", after_turns(0), after_service_turn(24h), 24h)
+  expect not is_allowed("", after_turns(0), after_service_turn(24h - 1ms), 24h - 1ms)
+  expect not is_allowed(each("bo", "cy"), after_turns(0), after_service_turn(24h), 24h)
 }
 
 test "a member can start 2,000 games, and can still be challenged after that" {
