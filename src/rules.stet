@@ -18,10 +18,39 @@ fn is_fresh_challenge(game: Game) -> Bool {
 
 fn has_new_moves(was: Game, now: Game) -> Bool { now.history.size > was.history.size }
 
+// There's one new move, which says truly whose it is, who played it and when.
 fn is_turn_taken(was: Game, now: Game, tx: Tx) -> Bool {
   :playing(turn) = was.phase else return false
-  now.history.size == was.history.size + 1
-    and (tx.user_id == was.player(turn.seat) or is_service_turn(was, tx))
+  [played] = now.history[was.history.size..] else return false
+  player = if turn.seat == :copper { was.copper[..] } else { was.tin[..] }
+  played.seat == turn.seat
+    and played.at == tx.now
+    and if played.by_service { is_service_turn(was, tx) } else { tx.user_id == player }
+}
+
+// The board has gained one turn's copper on one of the mover's pairs, just as the move says.
+fn is_laid_as_played(was: Board, now: Board, played: Played) -> Bool {
+  Move { pair: moved, steps } = played.move
+  moved < was.pairs.size
+    and was.pairs[moved].owner == played.seat
+    and (steps == [:drill] or (1 <= steps.size <= 3 and not steps.has(:drill)))
+    and now.width == was.width
+    and now.pairs.size == was.pairs.size
+    and every i in 0..was.pairs.size {
+      has_gained(was.pairs[i], now.pairs[i], if i == moved { steps[..] } else { [] })
+        and (not played.by_service or now.pairs[i].route == was.pairs[i].route)
+    }
+}
+
+fn has_gained(was: Pair, now: Pair, steps: [Step]) -> Bool {
+  now.owner == was.owner
+    and now.is_twin == was.is_twin
+    and now.route.last() == was.route.last()
+    and now.laid - was.laid == steps.size
+    and now.route.starts_with(was.route[..was.laid])
+    and every i in 0..steps.size {
+      now.route[was.laid + i - 1].after(steps[i]) == now.route[was.laid + i]
+    }
 }
 
 // Without a move, a turn and its deadline stay as they are, unless a player accepts or resigns.

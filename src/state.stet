@@ -7,8 +7,9 @@ import server/jobs
 import server/saved_state { Tx }
 import server/store
 import ./board { Board, Move }
-import ./game { Game, OutOfTurn }
-import ./pair { Seat }
+import ./game { Game, OutOfTurn, Played }
+import ./grid { Step }
+import ./pair { Pair, Seat }
 
 const max_challenges = 2_000
 
@@ -81,12 +82,22 @@ pub State is saved_state.Stored {
     proved require kept_fair_phase
 
     in_turn = games.all_changes(before.games, (_, was, now) => match (was, now) {
-      (some(game), some(next)) => next.board == game.board or is_turn_taken(game, next, tx)
+      (some(game), some(next)) if has_new_moves(game, next) => is_turn_taken(game, next, tx)
       else => true
     })
 
-    kept_in_turn = tx.keeps_rule("a board changes one turn at a time, and in turn", in_turn)
+    kept_in_turn = tx.keeps_rule("moves are played one at a time, and in turn", in_turn)
     proved require kept_in_turn
+
+    as_played = games.all_changes(before.games, (_, was, now) => match (was, now) {
+      (some(game), some(next)) if has_new_moves(game, next) =>
+        is_laid_as_played(game.board, next.board, next.history[game.history.size])
+      (some(game), some(next)) => next.board == game.board
+      else => true
+    })
+
+    kept_as_played = tx.keeps_rule("a board changes only by the move that's recorded", as_played)
+    proved require kept_as_played
 
     stays_over = games.all_old_rows(before.games, game => not game.is_over())
     kept_stays_over = tx.keeps_rule("a game that's over never changes", stays_over)

@@ -1,6 +1,7 @@
 // These tests break each rule in `State.rules` on purpose, since the routes never do.
 import ./deal
 import ./game { Phase, Turn, forged }
+import ./sketch { board_with, routed, steps, top }
 
 // Returns whether the rules let `user_id` replace the game `was` with `now`.
 fn is_allowed(user_id: Str, was: Game?, now: Game?, elapsed: Duration = 0s) -> Bool {
@@ -125,6 +126,88 @@ test "only the service can take a player's turn, and only once it's overdue" {
   expect is_allowed("", after_turns(0), after_service_turn(24h), 24h)
   expect not is_allowed("", after_turns(0), after_service_turn(24h - 1ms), 24h - 1ms)
   expect not is_allowed(each("bo", "cy"), after_turns(0), after_service_turn(24h), 24h)
+}
+
+test "a move's record says whose it is, who played it and when" {
+  (game, next) = (after_turns(0), after_turns(1))
+  expect not is_allowed("ann", game, forged(next, it => it.history[0].by_service = true))
+  expect not is_allowed("ann", game, forged(next, it => it.history[0].at += 1ms))
+  unsigned = forged(after_service_turn(24h), it => it.history[0].by_service = false)
+  expect not is_allowed("", game, unsigned, 24h)
+}
+
+// Ann has laid two steps of the first pair, and it's her turn.
+fn two_lanes() -> Game {
+  board = board_with(8, [ann_pair("eeeeee", laid: 3), bo_pair()])
+  in_phase(Game("ann", "bo", board), turn_of(:copper))
+}
+
+fn ann_pair(letters: Str, laid: Size) -> Pair { routed(:copper, top(0, 1), letters, laid) }
+fn bo_pair() -> Pair { routed(:tin, top(0, 4), "eeee") }
+
+// Whether Ann's turn may be recorded as this move, and leave this board.
+fn may_leave(move: Move, board: Board, by_service: Bool = false, seat: Seat = :copper) -> Bool {
+  next = forged(two_lanes(), it => {
+    it.board = board
+    it.phase = turn_of(:tin, 48h)
+    it.history.push(Played { seat, move, at: Moment.epoch() + 24h, by_service })
+  })
+
+  is_allowed(if by_service { "" } else { "ann" }, two_lanes(), next, 24h)
+}
+
+fn on_pair(pair: Size, letters: Str) -> Move { Move { pair, steps: steps(letters) } }
+
+test "a move lays just its own steps, and the old copper and pads stay" {
+  expect may_leave(on_pair(0, "e"), board_with(8, [ann_pair("eeeeee", laid: 4), bo_pair()]))
+  wrong = each(
+    ann_pair("eeeeee", laid: 3),    // Nothing is laid.
+    ann_pair("eeeeee", laid: 5),    // Too much is.
+    ann_pair("eeseeeen", laid: 4),  // It goes another way.
+    ann_pair("neeeeees", laid: 4),  // The old copper has moved.
+    ann_pair("eeeee", laid: 4),     // So has the second pad.
+    Pair { ..ann_pair("eeeeee", laid: 4), is_twin: true },
+    Pair { ..ann_pair("eeeeee", laid: 4), owner: :tin },
+  )
+
+  expect not may_leave(on_pair(0, "e"), board_with(8, [wrong, bo_pair()]))
+}
+
+test "a move leaves the rest of the board alone" {
+  moved = ann_pair("eeeeee", laid: 4)
+  expect not may_leave(
+    on_pair(0, "e"),
+    each(
+      board_with(8, [moved, Pair { ..bo_pair(), laid: 2 }]),
+      board_with(8, [moved, routed(:tin, top(0, 5), "eeeen")]),
+      board_with(8, [moved, bo_pair(), routed(:tin, top(0, 6), "e")]),
+      board_with(9, [moved, bo_pair()]),
+    ),
+  )
+}
+
+test "a move is one turn's worth, on the mover's own pair" {
+  expect not may_leave(on_pair(each(0, 2), ""), two_lanes().board)
+  expect not may_leave(on_pair(0, "eeee"), board_with(8, [ann_pair("eeeeee", laid: 7), bo_pair()]))
+  expect not may_leave(on_pair(0, "de"), board_with(8, [ann_pair("eedeeeed", laid: 5), bo_pair()]))
+  on_rival = board_with(8, [ann_pair("eeeeee", laid: 3), Pair { ..bo_pair(), laid: 2 }])
+  expect not may_leave(on_pair(1, "e"), on_rival, seat: each(Seat.all))
+}
+
+test "a player's move can change the held routes, but the service's can't" {
+  by_service = each(true, false)
+  straight = ann_pair("eeeeee", laid: 4)
+  expect may_leave(on_pair(0, "e"), board_with(8, [straight, bo_pair()]), by_service)
+  swerved = board_with(8, [ann_pair("eeseeeen", laid: 4), bo_pair()])
+  expect may_leave(on_pair(0, "s"), swerved, by_service) == not by_service
+  rerouted = board_with(8, [straight, routed(:tin, top(0, 4), "seeeen")])
+  expect may_leave(on_pair(0, "e"), rerouted, by_service) == not by_service
+}
+
+test "without a move, neither the copper nor a held route changes" {
+  pair = each(ann_pair("eeeeee", laid: 4), ann_pair("eeseeeen", laid: 3))
+  next = forged(two_lanes(), it => it.board = board_with(8, [pair, bo_pair()]))
+  expect not is_allowed(each("ann", "bo"), two_lanes(), next)
 }
 
 test "a member can start 2,000 games, and can still be challenged after that" {
