@@ -1,10 +1,12 @@
 // These tests run the real server on a simulated network, disk and clock.
 import json
+import random
 import tasks
 import time
 import server/access_test { Customer }
 import server/request_search
 import server/scenarios { Reply, TestClient, anonymous, as_user, day, kill, start, wait }
+import ./referee { Shown }
 
 with scenarios
 
@@ -59,9 +61,11 @@ test "a member's games are listed newest first, a page at a time" {
 // Ann plays copper and moves first, and Bo plays tin.
 data Duel { ann: TestClient, bo: TestClient, path: Text }
 
-fn start_duel() -> Duel {
-  (ann, bo) = (sign_up("ann"), sign_up("bo"))
-  path = "/games/{bo.post("/games", `{"rival":"ann","size":"small"}`).text_at("id")}"
+fn start_duel() -> Duel { duel_between(sign_up("ann"), sign_up("bo"), "small") }
+
+fn duel_between(ann: TestClient, bo: TestClient, size: Str) -> Duel {
+  wanted = json.object().put("rival", "ann").put("size", size).finish()
+  path = "/games/{bo.post("/games", wanted).text_at("id")}"
   expect ann.post("{path}/accept", "").text_at("status") == "playing"
   Duel { ann, bo, path }
 }
@@ -102,6 +106,86 @@ test "two players who only advance finish the board that was held at the start" 
     expect game.json_at("copper") == first.json_at("copper")
     expect game.json_at("winner")
       == if lead > 0 { `"copper"` } else if lead < 0 { `"tin"` } else { "null" }
+  })
+}
+
+// Sends a wild move, or now and then an advance, and has the referee judge the reply. Returns the
+// game as it then is, and the error code or "played".
+fn try_wild_move(duel: Duel, game: Shown, edit rng: random.Rng) -> (Shown, Text) {
+  turn = game.turn else panic("the game is over")
+  open = game.pairs.filter(pair => pair.owner == turn.seat and pair.advance is not none)
+  pair = rng.choice(if rng.chance(0.1) { game.pairs } else { open }) else panic("there's no pair")
+  wild = List.filled_by(rng.between(1, 3), _ => referee.step_names[rng.below(5)])
+  steps = if rng.chance(0.15) { pair.advance else wild } else { wild }
+
+  mover = if turn.seat == "copper" { duel.ann } else { duel.bo }
+  reply = mover.post("{duel.path}/moves", move_body(turn.number, pair.name, json.encode(steps)))
+  foul = game.foul(turn.seat, pair, steps)
+  if reply.status() != 200 {
+    is_advance = pair.owner == turn.seat and steps == pair.advance
+    expect reply.status() == 422 and not is_advance
+    expect reply.text_at("error") == (foul else "no_way_to_finish")
+    return (game, reply.text_at("error"))
+  }
+
+  next = referee.checked(reply.body)
+  expect foul is none and next.you == turn.seat
+  expect next.moves[..game.moves.size] == game.moves
+  [played] = next.moves[game.moves.size..] else panic("one move was played")
+  expect played.pair == pair.name and played.steps == steps and not played.by_service
+  expect next.pairs.map(it => (it.pads, it.owner, it.is_twin))
+    == game.pairs.map(it => (it.pads, it.owner, it.is_twin))
+  (next, "played")
+}
+
+test "a referee agrees with every reply in wild games, which meet every refusal" {
+  set_time_limit(120s)
+  with_server(() => {
+    (ann, bo) = (sign_up("ann"), sign_up("bo"))
+    var rng = random.new(1), outcomes = Set<Text>(), twins = Set<Bool>()
+    for played in 0..20 {
+      if played >= 3 and outcomes.size == 7 and twins.size == 2 { break }
+      duel = duel_between(ann, bo, "small")
+      var game = referee.checked(ann.get(duel.path).body)
+      while game.turn is not none {
+        (next, outcome) = try_wild_move(duel, game, edit rng)
+        outcomes.add(outcome)
+        twins.extend([next.copper.twins_match, next.tin.twins_match])
+        game = next
+      }
+
+      game.check_drawing(bo.get("{duel.path}/board").body)
+    }
+
+    expect twins.size == 2
+    expect outcomes == Set<Text>.of([
+      "played",
+      "not_your_pair",
+      "pair_is_finished",
+      "not_one_turn",
+      "off_the_board",
+      "touches_copper",
+      "no_way_to_finish",
+    ])
+  })
+}
+
+test "on each size of board, the game, its drawing and its place in the list agree" {
+  with_server(() => {
+    (size, width, pairs) = each(("small", 8, 6), ("medium", 12, 8), ("large", 16, 12))
+    duel = duel_between(sign_up("ann"), sign_up("bo"), size)
+    wait(day * 2 + 1m)
+    var game = referee.checked(duel.ann.get(duel.path).body), rng = random.new(1)
+    expect game.width == width and game.pairs.size == pairs
+    expect game.moves.map(move => move.by_service) == [true, true]
+    while game.moves.size < 12 { game = try_wild_move(duel, game, edit rng).0 }
+
+    game.check_drawing(duel.ann.get("{duel.path}/board").body)
+    (shown, listed) = (duel.bo.get(duel.path), duel.bo.get("/games"))
+    expect shown.text_at("copper.name") == "ann" and shown.text_at("tin.name") == "bo"
+    for field in ["id", "status", "you", "copper", "tin", "turn", "winner"] {
+      expect listed.json_at("games.0.{field}") == shown.json_at(field)
+    }
   })
 }
 
