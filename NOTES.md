@@ -11,6 +11,7 @@ SPEC.md is a brief. These are the readings that the program takes, until the own
 - **Whose lengths have to match?** Two pairs of the same player, called twins.
 - **What if a way to finish exists, but the service doesn't find it?** The move is refused, since
   the service only "tries to reroute". Its search is limited, and always gives the same answer.
+  But a move is never refused if its pair can be finished with every other held route left as it is.
 
 ## Rules that must always hold
 1. Tracks of different pairs never touch on the same side, and a hole occupies both sides.

@@ -14,30 +14,41 @@ const cell_count = 2 * max_width * max_width
 
 // Returns the whole route for each job. A job's `rest` is kept unless it's in the way, or a cheaper
 // one is free. No two jobs' copper or pads may overlap.
-pub fn find_routes(width: Width, take jobs: List<Job>) -> List<List<Point>>? {
-  var traffic = Traffic.of(width, jobs)
-  if not negotiate(edit traffic, edit jobs) { return none }
+pub fn find_routes(width: Width, given: [Job]) -> List<List<Point>>? {
+  var traffic = Traffic.of(width, given), jobs = copy given
+  if not negotiate(edit traffic, edit jobs) {
+    // Negotiation can push the held routes into a tangle, though there was a way around them all.
+    traffic = Traffic.of(width, given)
+    jobs = copy given
+    if not route_unsettled(edit traffic, edit jobs, :forbidden) { return none }
+  }
+
   shorten(edit traffic, edit jobs)
   jobs.map(job => job.copper + job.found_rest())
 }
 
 fn negotiate(edit traffic: Traffic, edit jobs: List<Job>) -> Bool {
   for round in 1..=max_rounds {
-    for edit job in jobs {
-      if traffic.is_settled(job) { continue }
-      if job.rest is some(rest) { traffic.count(rest, -1) }
-
-      // This may overlap any other route, so if there's none, copper has walled the pair in.
-      rest = traffic.cheapest_rest(job, :toll(round)) else return false
-      traffic.count(rest, 1)
-      job.rest = rest
-    }
-
+    // A route may overlap any other, so if there's none, copper has walled its pair in.
+    if not route_unsettled(edit traffic, edit jobs, :toll(round)) { return false }
     if jobs.all(job => traffic.is_settled(job)) { return true }
     traffic.remember_contests()
   }
 
   false
+}
+
+// Gives a new route to each job that lacks one of its own. Returns false if one of them has no way.
+fn route_unsettled(edit traffic: Traffic, edit jobs: List<Job>, overlap: Overlap) -> Bool {
+  for edit job in jobs {
+    if traffic.is_settled(job) { continue }
+    if job.rest is some(rest) { traffic.count(rest, -1) }
+    rest = traffic.cheapest_rest(job, overlap) else return false
+    traffic.count(rest, 1)
+    job.rest = rest
+  }
+
+  true
 }
 
 // Negotiation leaves detours that are no longer needed. A player who advances along a held route

@@ -1,8 +1,9 @@
 import random
-import ./board
+import ./board { Board, Move, Refusal }
+import ./deal { BoardSize }
 import ./grid { Coordinate, Side }
 import ./pair { Pair }
-import ./sketch { bottom, routed, top }
+import ./sketch { board_with, bottom, routed, top }
 
 fn unrouted(start: Point, end: Point) -> Job { Job { copper: [start], end } }
 
@@ -37,6 +38,18 @@ test "a held route is kept, unless a cheaper one is free" {
     job = Job { copper: [top(0, 0)], end: top(2, 2), rest: copy route[1..] }
     expect (find_routes(4, [job])?.first() == route) == is_kept
   }
+}
+
+test "a way around the held routes is found, even if negotiation only tangles them" {
+  was = board_with(4, [
+    routed(:tin, bottom(3, 3), "wn", laid: 2),
+    routed(:tin, bottom(2, 1), "nww"),
+    routed(:tin, top(3, 0), "wwwsss", laid: 2),
+    routed(:tin, top(1, 3), "ndndeedn", laid: 3),
+  ])
+
+  now = was.after(:tin, Move { pair: 3, steps: [:south] })
+  expect now.pairs[3].tip() == bottom(1, 3) and now.pairs[..3] == was.pairs[..3]
 }
 
 // The plain way to find out: try every route for each pair in turn.
@@ -82,4 +95,126 @@ test "on crowded little boards it finds sound routes whenever an exhaustive sear
   }
 
   expect 100 < possible < 500  // Both answers came up often.
+}
+
+// A random move on an unfinished pair, and the copper that it would leave. It's none if that copper
+// can't be laid.
+fn wild_move(now: Board, edit rng: random.Rng) -> (Move, List<Point>)? {
+  position = rng.below(now.pairs.size)
+  (pair, first) = (now.pairs[position], Step.all[rng.below(5)])
+  var steps: List<Step> = [first], copper = copy pair.copper()
+  while first != :drill and steps.size < 3 and rng.chance(0.6) {
+    steps.push(Step.all[rng.below(4)])
+  }
+
+  for step in steps {
+    tip = copper[copper.size - 1]
+    next = try tip.after(step)
+    if tip == pair.end() or not next.is_within(now.width) or copper.has(next) { return none }
+    if next != pair.end() and fixed_points(now).has(next) { return none }
+    copper.push(next)
+  }
+
+  (Move { pair: position, steps }, copper)
+}
+
+fn fixed_points(now: Board) -> List<Point> {
+  now.pairs.flat_map(pair => pair.copper() + [pair.end()])
+}
+
+fn accepted(now: Board, move: Move) -> Board? {
+  now.after(now.pairs[move.pair].owner, move) catch Refusal(why) {
+    expect why == :no_way_to_finish
+    return none
+  }
+}
+
+test "with copper laid on little boards, it misses few moves that an exhaustive search finds" {
+  // Negotiation doesn't try everything, so it misses two of these moves however long it goes on.
+  (width, known_misses) = each((3, 0), (4, 2))
+  var rng = random.new(1), played = 0, refused = 0, missed = 0
+  for _ in 0..100 {
+    pads = rng.sample(all_points(width), 4 * width - 6)
+    routes = find_routes(width, pads.chunks(2).map(two => unrouted(two[0], two[1]))) else continue
+    var now = board_with(width, routes.map(route => Pair { owner: :tin, route }))
+    for _ in 0..100 {
+      (move, copper) = wild_move(now, edit rng) else continue
+      var ends = now.pairs.map(pair => (pair.tip(), pair.end()))
+      ends[move.pair].0 = copper[copper.size - 1]
+      ends.retain(((tip, end)) => tip != end)
+      var taken = Set.of(fixed_points(now) + copper)
+
+      next = accepted(now, move)
+      is_possible = ends.is_empty() or can_finish(width, ends[0].0, ends, edit taken)
+      if next is some(it) {
+        expect is_possible
+        now = it
+        played += 1
+      } else if is_possible {
+        missed += 1
+      } else {
+        refused += 1
+      }
+    }
+  }
+
+  expect missed <= known_misses and played > 100 and refused > 100
+}
+
+// The least that it costs to finish a pair with this copper, if nobody else's held route moves.
+fn cost_to_finish(now: Board, position: Size, copper: [Point]) -> Int? {
+  others = now.pairs.filter(pair => pair != now.pairs[position])
+  taken = Set.of(others.flat_map(pair => copy pair.route))
+  if copper.any(point => taken.has(point)) { return none }
+
+  var costs = Map.of_pairs([(copper[copper.size - 1], 0)]), waiting = Deque<Point>()
+  waiting.push_back(copper[copper.size - 1])
+  while waiting.pop_front() is some(point) {
+    for step in Step.all {
+      next = point.after(step) else continue
+      if not next.is_within(now.width) or taken.has(next) or copper.has(next) { continue }
+      cost = (costs.get(point) else panic("it was reached")) + if step == :drill { 3 } else { 1 }
+      if costs.get(next) is some(known) and known <= cost { continue }
+      costs[next] = cost
+      waiting.push_back(next)
+    }
+  }
+
+  costs.get(now.pairs[position].end())
+}
+
+fn held_cost(pair: Pair) -> Int {
+  var total = 0
+  for i in pair.laid..pair.route.size {
+    total += if pair.route[i].side == pair.route[i - 1].side { 1 } else { 3 }
+  }
+
+  total
+}
+
+test "on dealt boards, a move that's in nobody's way is accepted, and no held route has a shortcut" {
+  set_time_limit(120s)
+  (size, games) = each((BoardSize.small, 12), (BoardSize.medium, 3), (BoardSize.large, 1))
+  var harmless = 0
+  for seed in 0..games {
+    var rng = random.new(seed), now = deal.deal(size, seed)
+    for _ in 0..20 * size.width * size.pairs_each {
+      (move, copper) = wild_move(now, edit rng) else continue
+      next = accepted(now, move)
+      if cost_to_finish(now, move.pair, copper) is not none {
+        expect next is not none
+        harmless += 1
+      }
+
+      is_rerouted = not now.pairs[move.pair].holds(move.steps)
+      now = next else continue
+      if is_rerouted {
+        for i, pair in now.pairs {
+          expect held_cost(pair) == cost_to_finish(now, i, pair.copper())
+        }
+      }
+    }
+  }
+
+  expect harmless > 30
 }
