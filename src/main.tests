@@ -6,6 +6,7 @@ import time
 import server/access_test { Customer }
 import server/request_search
 import server/scenarios { Reply, TestClient, anonymous, as_user, day, kill, start, wait }
+import server/two_worlds
 import ./referee { Shown }
 
 with scenarios
@@ -317,6 +318,25 @@ test "a player who resigns loses, and then the game never changes" {
     expect ann.post("{path}/moves", move).text_at("error") == "game_is_over"
     wait(day * 2)
     expect bo.get(path).body == ended.body
+  })
+}
+
+// Cy has a game of their own against Ann, so there are real replies to compare.
+test "a stranger can't tell that two members have a game" {
+  set_time_limit(5m)
+  two_worlds.run(with_server, worlds => {
+    (ann, bo, cy) = (sign_up("ann"), sign_up("bo"), sign_up("cy"))
+    _ = duel_between(ann, cy, "small")
+    _ = worlds.secretly(owner: bo, outsiders: [cy, anonymous()], () => {
+      made = challenge(bo, "ann")
+      path = "/games/{made.text_at("id")}"
+      _ = ann.post("{path}/accept", "")
+      expect ann.post("{path}/moves", move_body(1, "A", `["drill"]`)).status() == 200
+      made
+    })
+
+    _ = challenge(cy, "bo")
+    worlds.also_get(["/games?limit=1"])
   })
 }
 

@@ -1,5 +1,5 @@
 // The stored games, and the rules that every change to them follows.
-part rules
+part privacy, rules
 
 import error
 import server/http { SignedIn }
@@ -112,6 +112,8 @@ pub fn State.game_for(self, caller: SignedIn<Text>, id: Str) -> Seated { @seated
 
 // The caller's games, newest first.
 pub fn State.games_of(self, caller: SignedIn<Text>, cursor: Str, limit: Int) -> store.Page<Seated> {
+  claim every seated in result.items { seated.game.player(seated.seat) == caller.id }
+
   @games
     .all_with_key(it => it.player, caller.id)
     .reversed()
@@ -121,6 +123,9 @@ pub fn State.games_of(self, caller: SignedIn<Text>, cursor: Str, limit: Int) -> 
 // Other people's games get 404, as if they didn't exist.
 fn State.seated(self, member_id: Str, id: Str) -> Seated {
   claim if succeeds { result.game.player(result.seat) == member_id }
+  claim succeeds
+    == (@games.row(id) is some(row) and (row.copper == member_id or row.tin == member_id))
+  claim if succeeds { @games.row(id) == result.game }
 
   game = error.found(@games.get(id))
   Seated { id, seat: error.found(game.seat_of(member_id)), game }
