@@ -41,3 +41,16 @@ pub proof fn pairs_never_touch(board: Board, one: Size, other: Size, at: Size, p
     point.x != route[at].x or point.y != route[at].y
   }
 }
+
+// Each route stays on the board, never meets itself, and goes one step or one hole at a time.
+pub proof fn routes_are_unbroken(board: Board, pair: Size, at: Size) {
+  require pair < board.pairs.size and 1 <= at < board.pairs[pair].route.size
+
+  spec route = board.pairs[pair].route
+  spec from = route[at - 1]
+  spec to = route[at]
+  claim (to.x - from.x).abs() + (to.y - from.y).abs() + (if to.side == from.side { 0 } else { 1 })
+    == 1
+  claim max(from.x, to.x) < board.width and max(from.y, to.y) < board.width
+  claim not route[..at].has(to)
+}

@@ -65,6 +65,13 @@ pub fn Pair.advance(self, width: Width) -> List<Step> {
   proved require @is_well_routed(width) and not @is_finished()
   claim is_one_turn(result) and @holds(result)
 
+  // It stops short of three steps only at a hole or at the second pad.
+  spec next = @laid + result.size
+  claim result.size == 3
+    or result == [:drill]
+    or next == @route.size
+    or @route[next].side != @route[next - 1].side
+
   var steps: List<Step> = [@tip().step_to(@route[@laid])]
   if steps[0] == :drill { return steps }
   while steps.size < max_track_per_turn and @laid + steps.size < @route.size {
