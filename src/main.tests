@@ -24,7 +24,8 @@ fn challenge(challenger: TestClient, rival: Str) -> Reply {
 test "a member can challenge any other member" {
   with_server(() => {
     (ann, _) = (sign_up("ann"), sign_up("bo"))
-    expect challenge(ann, "bo").status() == 201
+    made = challenge(ann, "bo")
+    expect made.status() == 201 and made.int_at("width") == 12  // The default size is medium.
     expect challenge(ann, "ann").status() == 422 and challenge(ann, "cy").status() == 422
     expect challenge(anonymous(), "bo").status() == 401
   })
@@ -304,6 +305,35 @@ test "either player can call off a challenge, and only one waits at a time" {
     expect ann.post("{path}/resign", "").text_at("error") == "not_started"
     expect (if each(true, false) { ann } else { bo }).delete(path).status() == 204
     expect ann.get(path).status() == 404 and challenge(bo, "ann").status() == 201
+  })
+}
+
+test "when a challenge is accepted and withdrawn at once, only one of them happens" {
+  with_server(() => {
+    (ann, bo) = (sign_up("ann"), sign_up("bo"))
+    path = "/games/{challenge(bo, "ann").text_at("id")}"
+    statuses = simulate(only: [], () => tasks.map_index(2, i => {
+      if i == 0 { ann.post("{path}/accept", "").status() } else { bo.delete(path).status() }
+    }))
+
+    expect statuses == if ann.get(path).status() == 200 { [200, 409] } else { [404, 204] }
+  })
+}
+
+test "when both players resign during a move, just one of them loses" {
+  with_server(() => {
+    Duel { ann, bo, path } = start_duel()
+    move = advance_body(ann.get(path))
+    statuses = simulate(only: [], () => tasks.map_index(3, i => match i {
+      0 => ann.post("{path}/resign", "").status()
+      1 => bo.post("{path}/resign", "").status()
+      else => ann.post("{path}/moves", move).status()
+    }))
+
+    game = ann.get(path)
+    expect game.text_at("status") == "resigned"
+    expect statuses[..2] == if game.text_at("winner") == "tin" { [200, 409] } else { [409, 200] }
+    expect (statuses[2], game.int_at("moves.size")) is (200, 1) | (409, 0)
   })
 }
 

@@ -214,6 +214,8 @@ test "a member can start 2,000 games, and can still be challenged after that" {
   var state = State {}, bo = saved_state.fake_tx("bo", Moment.epoch())
   board = invited().board
   for i in 1..2_000 { state.games.insert("{i}", Game("rival {i}", "bo", board)) }
+  called_off = state.challenge(edit bo, "cy", board)
+  state.call_off(bo, called_off.id)  // So this one doesn't count.
   _ = state.challenge(edit bo, "cy", board)
   expect state.challenge(edit bo, "ann", board) fails error.Error { status: 409, .. }
   var ann = saved_state.fake_tx("ann", Moment.epoch() + 1s)  // Ids come from the time.
