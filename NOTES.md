@@ -21,7 +21,9 @@ SPEC.md is a brief. These are the readings that the program takes, until the own
    track or one hole, on one of their own pairs.
 5. Nobody takes my turn, apart from the service once my day has run out, and no turn is played twice.
 6. The score comes from the finished board alone, and a game that's over never changes.
-7. Only its two players can see or change a game.
+7. Only its two players can see or change a game, and neither can accept or resign for the other.
+8. A game's players and its past moves never change, and nobody can shift a turn's deadline.
+9. Every game that has started can be played to its end, and the service ends one that's abandoned.
 
 ## Other rules
 - Once a player has finished all their pairs, the other takes every turn.

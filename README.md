@@ -67,25 +67,64 @@ and a `message`. It's 409 for something out of turn, and 422 for a move that the
 as `touches_copper` or `no_way_to_finish`. A write can be retried under an `idempotency-key` header.
 
 ## What's proved
+The proofs take the server library's word for storing rows and for who is signed in.
+
+**Boards** (src/board.stet, src/moves.stet, src/score.stet)
 - Every board has an unbroken route for each pair. No two routes share a point, and none is on
   either side of another's hole. An accepted move adds exactly its steps to one of the mover's
   pairs, and leaves all other copper and pads in place. The router isn't proved, so for a new board
   or a move that needs rerouting, these are **checked on every call**, and a bad answer fails the
-  request. (src/board.stet, src/moves.stet)
-- The player to move has an unfinished pair, and advancing it along the held route is accepted and
-  changes nobody's route. A finished game has no unfinished pair. (src/moves.stet, src/game.stet)
+  request.
+- A move along the held route is accepted, and changes nobody's route. An `advance` is such a move,
+  and goes as far as a turn allows.
+- Any other turn's worth on your own pair is refused only if no board could have that copper, or
+  with `no_way_to_finish` after the router was given the real copper and pads and found nothing.
+  How often the router finds a way is only tested, and so is which other code a refusal gets.
+- A board's scores follow the formula above.
+
+**Games** (src/game.stet, src/ending.stet)
+- Only the challenged member can accept, and they move first. Either player can resign a game that's
+  under way, and then loses. A finished game has no unfinished pair, and the higher score wins it.
 - A move is played only on its player's turn and under that turn's number, and a refused one changes
-  nothing. The service moves only once the turn's deadline has passed, and keeps to the held route.
-  (src/game.stet)
-- No route or job changes a game except for one of its players or for an overdue turn, or changes a
-  game that's over. (src/state.stet)
-- A board's scores follow the formula above, and its leader has the higher one. (src/score.stet)
+  nothing. The history keeps its earlier moves, and gains this one with its seat, its time and
+  whether the service played it.
+- The rival moves next, unless they have nothing left to lay. The player to move has an unfinished
+  pair, and 24 hours from the last move. Once those have passed, and not before, a call of the
+  service's turn advances their first unfinished pair. That the server makes the call is only tested.
+- Every game ends. Each move uses up a point of the board, so there are at most 128, 288 or 512 of
+  them, and if both players walk away, the service's turns finish the board.
+
+**Every route and job** (`State.rules` in src/state.stet, and src/rules.stet). These are also checked
+at each change, so a change that broke one would save nothing.
+- Only a game's players change it, or the service once a turn is overdue. A game that's over never
+  changes.
+- A game begins as its challenger's challenge to someone else, on a bare board. Only a challenge can
+  be removed. A game's players and its earlier moves never change.
+- Only the challenged member accepts, and nobody resigns for another. Otherwise a turn and its
+  deadline change only with a move, which gives the next player 24 hours.
+- Moves are played one at a time, in turn, and are recorded truly. A board changes only by the move
+  that's recorded, on the mover's own pair, and the service's moves change nobody's route.
+
+These rules don't see a request, so it's only tested that a route plays the move that was sent.
+
+**Strangers** (src/privacy.stet, src/state.stet)
+- Looking up a game finds it for its two players. For anyone else the answer is the same, whatever
+  that game holds and whether or not it exists. A member's list has only their own games.
+- This stops at those two lookups. That each route uses them is only tested, and so is that a list's
+  pages and the replies to writes give nothing away. Nothing covers how long a reply takes.
 
 ## What's only tested
-- That the router finds a way when there is one. It agrees with an exhaustive search on 600 crowded
-  3 × 3 boards, but can miss a way on a real one.
-- That a move off the held route is refused only for a good reason, and that every game ends.
-- That both players are dealt the same job, and that a deadline is 24 hours.
-- That strangers can't see a game, and that the JSON and the drawing match the board.
-- Crashes, retries, and moves that race each other or the deadline. test/run.stet also plays large
+- That the router finds a way when there is one. Its search is limited, and it can miss.
+  - On the three real sizes, it accepts every move of 146 crowded games that were first finished
+    without it (src/planted.tests). In a longer run of 900 such games, it missed a move in one.
+  - It agrees with an exhaustive search on 3 × 3 boards, with and without copper. On 4 × 4 boards it
+    misses 2 of 660 possible moves.
+  - In random games on each size, it accepts every move that can be finished around the other held
+    routes, and leaves no held route that has a free shortcut.
+- That the JSON and the drawing match the board. A referee that shares no code with the server
+  (src/referee.tests) works out each pad, length, score, turn and refusal from the replies alone.
+- That both players are dealt the same job, the limits on challenges, and that a list has all of a
+  member's games.
+- That a stranger is sent the same bytes by every route, with and without someone else's game.
+- Crashes, retries, and requests that race each other or the deadline. test/run.stet also plays large
   games against the built server.
