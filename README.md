@@ -75,9 +75,9 @@ The proofs take the server library's word for storing rows and for who is signed
   pairs, and leaves all other copper and pads in place. The router isn't proved, so for a new board
   or a move that needs rerouting, these are **checked on every call**, and a bad answer fails the
   request.
-- A move along the held route is accepted, and changes nobody's route. An `advance` is such a move,
-  and goes as far as a turn allows.
-- Any other turn's worth on your own pair is refused only if no board could have that copper, or
+- A turn along your held route is accepted, and changes nobody's route. An `advance` is such a turn,
+  and goes as far as one can.
+- Any other turn on your own pair is refused only if no board could have that copper, or
   with `no_way_to_finish` after the router was given the real copper and pads and found nothing.
   How often the router finds a way is only tested, and so is which other code a refusal gets.
 - A board's scores follow the formula above.

@@ -71,7 +71,7 @@ spec fn has_grown_by(was: Pair, now: Pair, steps: [Step]) -> Bool {
 pub fn Board.advance(self, pair: Size) -> Move {
   proved require pair < @pairs.size and not @pairs[pair].is_finished()
   claim result.pair == pair and @may_lay(@pairs[pair].owner, result)
-  claim @pairs[pair].holds(result.steps)
+  claim @pairs[pair].holds(result.steps) and result.steps == @pairs[pair].advance(@width)
 
   Move { pair, steps: @pairs[pair].advance(@width) }
 }
