@@ -37,6 +37,14 @@ test "a move across a rival's held route lengthens it" {
   expect next.pairs[1].route != two_lanes().pairs[1].route
 }
 
+test "where either player could take the detour, the mover does, in either seat" {
+  // The mover's shortest way on is across the rival's held route. Going around costs either one 4.
+  seat = each(Seat.all)
+  (own, rivals) = (routed(seat, top(1, 2), "nneeess"), routed(seat.rival(), top(3, 1), "ss"))
+  board = board_with(6, if seat == :copper { [own, rivals] } else { [rivals, own] })
+  expect board.after(seat, move(if seat == :copper { 0 } else { 1 }, "e")).pairs.has(rivals)
+}
+
 test "a turn is one to three units of track, or one hole" {
   expect two_lanes().after(:copper, move(0, each("n", "ne", "nee", "d"))).pairs[0].laid > 1
   expect two_lanes().after(:copper, move(0, each("", "eeee", "ed", "de", "dd"))) fails :not_one_turn
