@@ -24,6 +24,7 @@ SPEC.md is a brief. These are the readings that the program takes, until the own
 7. Only its two players can see or change a game, and neither can accept or resign for the other.
 8. A game's players and its past moves never change, and nobody can shift a turn's deadline.
 9. Every game that has started can be played to its end, and the service ends one that's abandoned.
+10. The service's choice of routes favors neither seat.
 
 ## Other rules
 - Once a player has finished all their pairs, the other takes every turn.
@@ -32,6 +33,8 @@ SPEC.md is a brief. These are the readings that the program takes, until the own
   the deadline still counts if the service hasn't played yet.
 - A held route is the cheapest that the service found, and doesn't aim for the twins' bonus. Both
   players see all of them. The routes held at the start needn't score the same for both.
+- When a move makes two held routes want the same point, the mover's is asked to give way first. The
+  rival's still does if its detour is much the cheaper.
 - A hole adds nothing to a track's length, and can be drilled at a pad.
 - A track can't touch itself or another pair of the same player, or go on past its second pad.
 - Equal scores are a draw. A player who resigns loses, whatever the scores.

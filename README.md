@@ -116,11 +116,13 @@ These rules don't see a request, so it's only tested that a route plays the move
 ## What's only tested
 - That the router finds a way when there is one. Its search is limited, and it can miss.
   - On the three real sizes, it accepts every move of 146 crowded games that were first finished
-    without it (src/planted.tests). In a longer run of 900 such games, it missed a move in one.
+    without it (src/planted.tests). In a longer run of 9,000 such games, it missed a move in two.
   - It agrees with an exhaustive search on 3 × 3 boards, with and without copper. On 4 × 4 boards it
     misses 2 of 660 possible moves.
   - In random games on each size, it accepts every move that can be finished around the other held
     routes, and leaves no held route that has a free shortcut.
+- That the held routes favor neither seat (src/fairness.tests). A move has the same result if the
+  players trade seats, and players who play alike score alike on average.
 - That the JSON and the drawing match the board. A referee that shares no code with the server
   (src/referee.tests) works out each pad, length, score, turn and refusal from the replies alone.
 - That both players are dealt the same job, the limits on challenges, and that a list has all of a

@@ -31,14 +31,11 @@ pub fn deal(size: BoardSize, seed: Int) -> Board {
   }
 }
 
-// In a contest, the router's earlier jobs give way first, so a fixed order would favor one player.
+// Nobody has moved yet, so chance decides whose routes are asked to give way first.
 fn route_in_random_order(width: Width, pads: [Pads], edit rng: Rng) -> List<List<Point>>? {
   var jobs = pads.map(two => Job { copper: [two.start], end: two.end })
-  rng.shuffle(edit jobs)
-  routes = try router.find_routes(width, jobs)
-  pads.map(
-    two => routes.first_where(route => route[0] == two.start) else panic("each job has a route")
-  )
+  for edit job in jobs { job.rank = rng.below(Int.max_value()) }
+  router.find_routes(width, jobs)
 }
 
 // Places copper's pads so that no two pads of either player share a position, even on opposite

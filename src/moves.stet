@@ -103,8 +103,13 @@ fn Board.rerouted_for(self, move: Move) -> Board {
     }
   }
 
-  var jobs = @pairs.map(pair => {
-    Job { copper: copy pair.copper(), end: pair.end(), rest: copy pair.route[pair.laid..] }
+  // Whichever seat moves, its routes are asked to give way before the rival's.
+  mover = @pairs[move.pair].owner
+  var jobs = @pairs.map(pair => Job {
+    copper: copy pair.copper(),
+    end: pair.end(),
+    rest: copy pair.route[pair.laid..],
+    rank: if pair.owner == mover { 0 } else { 1 },
   })
 
   jobs[move.pair] = @job_after(move)

@@ -94,9 +94,8 @@ fn lay_planted(size: BoardSize, seed: Int) -> Int? {
   reroutes
 }
 
-// The router's search is limited. Of the first 300 seeds of each size it misses one, which is 205
-// on medium, and four times as many rounds would find that. These are as many as the gate has time
-// for.
+// The router's search is limited. Of the first 3,000 seeds of each size it misses two, which are
+// 372 on medium and 2859 on large. These are as many as the gate has time for.
 test "every move is accepted in games that are known to have a way to finish" {
   set_time_limit(120s)
   (size, games) = each((BoardSize.small, 100), (BoardSize.medium, 30), (BoardSize.large, 15))
@@ -111,5 +110,5 @@ test "every move is accepted in games that are known to have a way to finish" {
 }
 
 test "the router keeps going on a board that takes more than 50 rounds" {
-  expect lay_planted(:large, 80) is not none
+  expect lay_planted(:large, 1044) is not none
 }

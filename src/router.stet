@@ -7,7 +7,10 @@ import ./grid { Point, Step, Width, max_width }
 
 // `copper` is the first pad and what's been laid from it, and `end` is the second pad. `rest` is
 // the route after the copper, up to and including `end`, or none if there isn't one yet.
-pub data Job { copper: List<Point>, end: Point, rest: List<Point>? = none } where copper.size >= 1
+// In a contest, jobs are asked to give way in order of `rank`, and then in the order given. Being
+// asked first is a handicap, so a fixed order would favor one player.
+pub data Job { copper: List<Point>, end: Point, rest: List<Point>? = none, rank: Int = 0 }
+  where copper.size >= 1
 
 const max_rounds = 150
 const cell_count = 2 * max_width * max_width
@@ -15,16 +18,20 @@ const cell_count = 2 * max_width * max_width
 // Returns the whole route for each job. A job's `rest` is kept unless it's in the way, or a cheaper
 // one is free. No two jobs' copper or pads may overlap.
 pub fn find_routes(width: Width, given: [Job]) -> List<List<Point>>? {
-  var traffic = Traffic.of(width, given), jobs = copy given
+  ranked = given.sorted_by(job => job.rank)
+  var traffic = Traffic.of(width, ranked), jobs = copy ranked
   if not negotiate(edit traffic, edit jobs) {
     // Negotiation can push the held routes into a tangle, though there was a way around them all.
-    traffic = Traffic.of(width, given)
-    jobs = copy given
+    traffic = Traffic.of(width, ranked)
+    jobs = copy ranked
     if not route_unsettled(edit traffic, edit jobs, :forbidden) { return none }
   }
 
   shorten(edit traffic, edit jobs)
-  jobs.map(job => job.copper + job.found_rest())
+  given.map(asked => {
+    job = jobs.first_where(job => job.copper == asked.copper) else panic("no job is dropped")
+    job.copper + job.found_rest()
+  })
 }
 
 fn negotiate(edit traffic: Traffic, edit jobs: List<Job>) -> Bool {
