@@ -31,6 +31,18 @@ test "a member can challenge any other member" {
   })
 }
 
+test "a member can be challenged by whatever name they signed up with" {
+  with_server(() => {
+    name = each("ann@example.com", "ann@lab", "@ann", "Ann Lee", "Éa", "<ann>", "7")
+    login = json.object().put("name", name).put("password", "a long password").finish()
+    rival = as_user("rival").with_login(anonymous().post("/join", login))
+    expect challenge(rival, name).text_at("message") == "you can't challenge yourself"
+    made = challenge(sign_up("bo"), name)
+    expect made.status() == 201 and made.text_at("copper.name") == name
+    expect rival.post("/games/{made.text_at("id")}/accept", "").status() == 200
+  })
+}
+
 test "both players see the same board, and nobody else sees it" {
   with_server(() => {
     (ann, bo, cy) = (sign_up("ann"), sign_up("bo"), sign_up("cy"))
