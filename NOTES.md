@@ -40,5 +40,6 @@ SPEC.md is a brief. These are the readings that the program takes, until the own
 - Equal scores are a draw. A player who resigns loses, whatever the scores.
 - Anyone can sign up, and challenge any other member by name. A challenge waits until it's answered
   or withdrawn, and a member can have only one waiting for each rival.
+- A name belongs to whoever signs up with it first. Nothing verifies one, even an email address.
 - A member can start 2,000 games. Challenges that were called off don't count.
 - Accounts, and games that have started, are never deleted.

@@ -30,7 +30,8 @@ fn challenge(caller: SignedIn<Text>, request: Request, wanted: Challenge) -> Res
   seed = Random.below(Int.max_value())
   board = request.compute(() => deal.deal(wanted.size, seed))
   database.write(request, caller, (state, tx) => {
-    rival = tx.members.by_name(wanted.rival)
+    // No name is verified here, and `by_name` would skip any that looks like an email address.
+    rival = tx.members.any_by_name(wanted.rival)
       else fail error.new(422, "nobody has that name", code: "no_such_rival")
     if rival.id == tx.user_id {
       fail error.new(422, "you can't challenge yourself", code: "no_such_rival")
