@@ -12,6 +12,16 @@ SPEC.md is a brief. These are the readings that the program takes, until the own
 - **What if a way to finish exists, but the service doesn't find it?** The move is refused, since
   the service only "tries to reroute". Its search is limited, and always gives the same answer.
   But a move is never refused if its pair can be finished with every other held route left as it is.
+  About 2 in 100 such refusals are of moves that a much longer search can finish.
+- **May a move lengthen a rival's held route without laying copper on it?** Yes, if the mover's new
+  held route wants the same points. The alternative is to leave a rival's routes alone whenever the
+  mover can go around them.
+- **Must a dealt board be even?** No. The pads are mirrored, but the routes held at the start differ
+  by 10 points or more on a quarter of small boards and half of large ones. A challenger can withdraw
+  and deal again until they like the board, and the rival's only answer is to decline. The
+  alternatives are to deal on acceptance, or to deal only boards that start level.
+- **Should requests be rationed?** Only sign-ups, logins and started games are. A member who keeps
+  challenging and withdrawing under idempotency keys can fill half of the server's memory for a day.
 
 ## Rules that must always hold
 1. Tracks of different pairs never touch on the same side, and a hole occupies both sides.
@@ -32,9 +42,9 @@ SPEC.md is a brief. These are the readings that the program takes, until the own
   allows. The next day starts then, so an outage costs at most one turn. A move that arrives after
   the deadline still counts if the service hasn't played yet.
 - A held route is the cheapest that the service found, and doesn't aim for the twins' bonus. Both
-  players see all of them. The routes held at the start needn't score the same for both.
-- When a move makes two held routes want the same point, the mover's is asked to give way first. The
-  rival's still does if its detour is much the cheaper.
+  players see all of them.
+- When a move makes two held routes want the same point, the mover's is asked to give way first. If
+  it has no cheap detour, the rival's is asked.
 - A hole adds nothing to a track's length, and can be drilled at a pad.
 - A track can't touch itself or another pair of the same player, or go on past its second pad.
 - Equal scores are a draw. A player who resigns loses, whatever the scores.

@@ -80,6 +80,8 @@ The proofs take the server library's word for storing rows and for who is signed
 - Any other turn on your own pair is refused only if no board could have that copper, or
   with `no_way_to_finish` after the router was given the real copper and pads and found nothing.
   How often the router finds a way is only tested, and so is which other code a refusal gets.
+- Nothing is proved about which sound routes the router picks, so it's only tested that they're
+  cheap and fair. Scores depend on them for a player who follows them or misses a turn.
 - A board's scores follow the formula above.
 
 **Games** (src/game.stet, src/ending.stet)
@@ -105,7 +107,8 @@ at each change, so a change that broke one would save nothing.
 - Moves are played one at a time, in turn, and are recorded truly. A board changes only by the move
   that's recorded, on the mover's own pair, and the service's moves change nobody's route.
 
-These rules don't see a request, so it's only tested that a route plays the move that was sent.
+These rules don't see a request, so it's only tested that a route plays the move that was sent, and
+that a challenge goes to the member who was named.
 
 **Strangers** (src/privacy.stet, src/state.stet)
 - Looking up a game finds it for its two players. For anyone else the answer is the same, whatever
@@ -122,7 +125,7 @@ These rules don't see a request, so it's only tested that a route plays the move
   - In random games on each size, it accepts every move that can be finished around the other held
     routes, and leaves no held route that has a free shortcut.
 - That the held routes favor neither seat (src/fairness.tests). A move has the same result if the
-  players trade seats, and players who play alike score alike on average.
+  players trade seats, and players who play alike, and take turns to start, score alike on average.
 - That the JSON and the drawing match the board. A referee that shares no code with the server
   (src/referee.tests) works out each pad, length, score, turn and refusal from the replies alone.
 - That both players are dealt the same job, the limits on challenges, and that a list has all of a
