@@ -1,27 +1,7 @@
 # Notes
 
 ## Open questions
-SPEC.md is a brief. These are the readings that the program takes, until the owner says otherwise.
-- **Is a "daily turn" a deadline or a pace?** A deadline. Players alternate, each has 24 hours, and
-  may move sooner. When the day runs out, the service advances along the held route for them.
-- **When do two tracks touch?** When they share a grid point on the same side. Tracks on
-  neighboring grid lines are clear of each other.
-- **May a player lay copper on a rival's pair?** No. A rival's route is lengthened by getting in its
-  way.
-- **Whose lengths have to match?** Two pairs of the same player, called twins.
-- **What if a way to finish exists, but the service doesn't find it?** The move is refused, since
-  the service only "tries to reroute". Its search is limited, and always gives the same answer.
-  But a move is never refused if its pair can be finished with every other held route left as it is.
-  About 2 in 100 such refusals are of moves that a much longer search can finish.
-- **May a move lengthen a rival's held route without laying copper on it?** Yes, if the mover's new
-  held route wants the same points. The alternative is to leave a rival's routes alone whenever the
-  mover can go around them.
-- **Must a dealt board be even?** No. The pads are mirrored, but the routes held at the start differ
-  by 10 points or more on a quarter of small boards and half of large ones. A challenger can withdraw
-  and deal again until they like the board, and the rival's only answer is to decline. The
-  alternatives are to deal on acceptance, or to deal only boards that start level.
-- **Should requests be rationed?** Only sign-ups, logins and started games are. A member who keeps
-  challenging and withdrawing under idempotency keys can fill half of the server's memory for a day.
+None.
 
 ## Rules that must always hold
 1. Tracks of different pairs never touch on the same side, and a hole occupies both sides.
@@ -35,8 +15,24 @@ SPEC.md is a brief. These are the readings that the program takes, until the own
 8. A game's players and its past moves never change, and nobody can shift a turn's deadline.
 9. Every game that has started can be played to its end, and the service ends one that's abandoned.
 10. The service's choice of routes favors neither seat.
+11. Every new game starts level, so no number of withdrawn challenges gains the challenger a lead.
+    The scores are equal, bonus included, and either both players' twins match or neither's do.
+12. A board that has been dealt changes only by a move, even one from before boards had to be level.
 
 ## Other rules
+- No held route of a new board is padded to even the scores. None could be made cheaper with all the
+  others left where they are.
+- A challenge never fails for want of a level board, and is answered within a second at any size.
+- A daily turn is a deadline of 24 hours, and not a pace. A player may move sooner.
+- Tracks touch when they share a point on the same side. Those on neighboring grid lines are clear.
+- Nobody lays copper on a rival's pair. A rival's route is lengthened by getting in its way.
+- Twins are two pairs of the same player.
+- A move is refused if the service finds no way to finish, even where one exists. Its search is
+  limited, and always gives the same answer. But a move is never refused if its pair can be finished
+  with every other held route left as it is.
+- A move may lengthen a rival's held route without laying copper on it, if the mover's new held
+  route wants the same points.
+- Only sign-ups, logins and started games are rationed.
 - Once a player has finished all their pairs, the other takes every turn.
 - On an overdue turn, the service advances the player's first unfinished pair as far as a turn
   allows. The next day starts then, so an outage costs at most one turn. A move that arrives after

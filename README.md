@@ -33,6 +33,9 @@ Here A is finished, and B has passed under it and has four steps to go:
      4 ·  ·  ╰╌╌b  ·     4 ·  ·  ·  ·  ·
 
 ## Running it
+The service is meant for a lab's own members. Few requests are rationed, so one member can use up
+much of its memory. Repeated challenges under idempotency keys can fill half of it for a day.
+
 `stet build` writes tmp/main. It listens on `HOST` and `PORT` (127.0.0.1:8080), and keeps its data
 in the folder `DATA` (data). While it runs:
 
