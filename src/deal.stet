@@ -5,6 +5,7 @@ import ./board { Board }
 import ./grid { Point, Side, Width }
 import ./pair { Pair }
 import ./router { Job }
+import ./score
 
 pub table BoardSize | width: Width | pairs_each: Size {
   small             | 8            | 3
@@ -14,9 +15,22 @@ pub table BoardSize | width: Width | pairs_each: Size {
 
 data Pads { start: Point, end: Point }
 
-// Copper's pairs come first, and each player's first two are twins.
+// Mirrored pads don't give mirrored routes, since those would collide. Padding a route to even the
+// scores would leave its owner a free shortcut, so this draws whole boards until one is level.
+// About 1 in 6 small boards is, and 1 in 16 large ones, so the tries need no limit.
 pub fn deal(size: BoardSize, seed: Int) -> Board {
+  claim score.total(result, :copper) == score.total(result, :tin)
+  claim score.has_matching_twins(result, :copper) == score.has_matching_twins(result, :tin)
+
   var rng = random.new(seed)
+  loop {
+    board = candidate(size, edit rng)
+    if score.is_level(board) { return board }
+  }
+}
+
+// A board that may not be level. Copper's pairs come first, and each player's first two are twins.
+fn candidate(size: BoardSize, edit rng: Rng) -> Board {
   loop {
     coppers = scatter(size, edit rng)
     pads = coppers + coppers.map(Pads.reflected)

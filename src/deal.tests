@@ -1,4 +1,11 @@
-test "both players get the same job, with nothing laid and twins that can match" {
+// The first board that a deal draws, whether or not it's level.
+pub fn first_candidate(size: BoardSize, seed: Int) -> Board {
+  var rng = random.new(seed)
+  candidate(size, edit rng)
+}
+
+test "both players get the same job on a level board, with nothing laid and twins that can match" {
+  set_time_limit(120s)
   size = each(BoardSize.all)
   for seed in 0..40 {
     board = deal(size, seed)
@@ -12,6 +19,7 @@ test "both players get the same job, with nothing laid and twins that can match"
 
     spans = coppers.filter(pair => pair.is_twin).map(pair => pair.start().distance_to(pair.end()))
     expect spans.size == 2 and spans.sum() % 2 == 0
+    expect score.is_level(board)
   }
 }
 

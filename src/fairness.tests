@@ -70,12 +70,13 @@ fn lead(now: Board) -> Int { score.total(now, :copper) - score.total(now, :tin) 
 fn is_even(leads: [Int]) -> Bool { leads.sum().pow(2) <= 9 * leads.sum(it => it * it) }
 
 // This would also find a bias in the deal, or one between west-to-east and north-to-south routes.
+// A dealt board's scores can't show one, so the start is measured before level boards are picked.
 test "players who play alike score alike on average, at the start and at the end" {
   set_time_limit(120s)
   var rng = random.new(1), at_start = List<Int>(), at_end = List<Int>()
   for seed in 0..1_500 {
     dealt = deal.deal(:small, seed)
-    at_start.push(lead(dealt))
+    at_start.push(lead(deal.first_candidate(:small, seed)))
     at_end.push(lead(play_out(dealt, Seat.all[seed % 2], edit rng, (_, _, _, _) => {})))
   }
 

@@ -57,6 +57,12 @@ pub fn leader(board: Board) -> Seat? {
   if copper > tin { :copper } else if tin > copper { :tin } else { none }
 }
 
+// Neither player is ahead, and neither is alone in having the twins' bonus still to gain.
+pub fn is_level(board: Board) -> Bool {
+  total(board, :copper) == total(board, :tin)
+    and has_matching_twins(board, :copper) == has_matching_twins(board, :tin)
+}
+
 // How many of a route's steps are holes, or how many aren't.
 spec fn count_steps(route: [Point], is_hole: Bool) -> Int {
   if route.size < 2 { return 0 }

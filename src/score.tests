@@ -27,3 +27,27 @@ test "matching a rival's twin, or a pair that isn't a twin, earns nothing" {
 
   expect total(board, each(Seat.all)) == 96 and leader(board) is none
 }
+
+// Each player's twins, by their routes.
+fn twins_board(coppers: (Str, Str), tins: (Str, Str)) -> Board {
+  board_with(8, [
+    twin(:copper, top(0, 0), coppers.0),
+    twin(:copper, top(0, 2), coppers.1),
+    twin(:tin, top(0, 4), tins.0),
+    twin(:tin, top(0, 6), tins.1),
+  ])
+}
+
+test "a level board has equal scores, and both players' twins match or neither's do" {
+  expect is_level(twins_board(("eee", "eee"), ("eee", "ese")))
+  expect is_level(twins_board(("ee", "eeee"), ("e", "eeeee")))
+  expect not is_level(twins_board(("eee", "eee"), ("ee", "ee")))
+  expect not is_level(twins_board(("ee", "eeee"), ("ee", "eee")))
+
+  // One player's bonus makes up for longer tracks, and the other still has theirs to gain.
+  matched: (Str, Str) = ("eeeeeee", "eeeeeee")
+  unmatched: (Str, Str) = ("ee", "eeee")
+  for board in [twins_board(matched, unmatched), twins_board(unmatched, matched)] {
+    expect leader(board) is none and not is_level(board)
+  }
+}
