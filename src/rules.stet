@@ -16,6 +16,12 @@ fn is_fresh_challenge(game: Game) -> Bool {
     and game.board.pairs.all(pair => pair.laid == 1)
 }
 
+// The scores are equal, and so are the twins' bonuses within them.
+fn favors_nobody(board: Board) -> Bool {
+  score.total(board, :copper) == score.total(board, :tin)
+    and score.has_matching_twins(board, :copper) == score.has_matching_twins(board, :tin)
+}
+
 fn has_new_moves(was: Game, now: Game) -> Bool { now.history.size > was.history.size }
 
 // There's one new move, which says truly whose it is, who played it and when.

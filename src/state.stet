@@ -10,6 +10,7 @@ import ./board { Board, Move }
 import ./game { Game, OutOfTurn, Played }
 import ./grid { Step }
 import ./pair { Pair, Seat }
+import ./score
 
 const max_challenges = 2_000
 
@@ -59,6 +60,15 @@ pub State is saved_state.Stored {
 
     kept_starts_fresh = tx.keeps_rule("a game begins as a challenge, on a bare board", starts_fresh)
     proved require kept_starts_fresh
+
+    // Only a new game is tested, since those from before this rule keep their boards.
+    starts_level = games.all_changes(before.games, (_, was, now) => match (was, now) {
+      (none, some(game)) => favors_nobody(game.board)
+      else => true
+    })
+
+    kept_starts_level = tx.keeps_rule("a new game starts level", starts_level)
+    proved require kept_starts_level
 
     on_record = games.all_changes(before.games, (_, was, now) => match (was, now) {
       (some(game), some(next)) => next.copper == game.copper
@@ -133,6 +143,7 @@ fn State.seated(self, member_id: Str, id: Str) -> Seated {
 
 pub fn State.challenge(edit self, edit tx: Tx, rival_id: Str, take board: Board) -> Seated {
   require board.pairs.all(pair => pair.laid == 1)
+  require score.is_level(board)
 
   id = tx.new_id()
   game = Game(copper: rival_id, tin: tx.user_id, board: board)

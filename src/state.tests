@@ -52,6 +52,29 @@ test "a game begins as a challenge to someone else, on a bare board" {
   expect not is_allowed("bo", none, forged(invited(), it => it.history = after_turns(1).history))
 }
 
+// A challenge on which each player has just their twins, with straight tracks of these lengths.
+fn with_twins(lengths: [Size]) -> Game {
+  Game("ann", "bo", board_with(8, List.filled_by(4, i => Pair {
+    ..routed(if i < 2 { :copper } else { :tin }, top(0, i), "e".repeat(lengths[i])),
+    is_twin: true,
+  })))
+}
+
+test "a new game has equal scores, and both players' twins match or neither's do" {
+  expect is_allowed("bo", none, with_twins(each([3, 3, 3, 3], [2, 4, 1, 5])))
+  expect not is_allowed("bo", none, with_twins(each([2, 3, 2, 4], [2, 4, 2, 3], [3, 3, 2, 2])))
+  expect not is_allowed("bo", none, with_twins(each([7, 7, 2, 4], [2, 4, 7, 7])))  // 94 each
+}
+
+test "an older challenge that isn't level can be accepted or withdrawn, but not leveled" {
+  uneven = with_twins([2, 2, 3, 5])
+  expect is_allowed("ann", uneven, in_phase(uneven, turn_of(:copper)))
+  expect is_allowed("bo", uneven, none)
+  leveled = with_twins([2, 2, 2, 2])
+  expect not is_allowed(each("ann", "bo", ""), uneven, leveled)
+  expect not is_allowed("ann", uneven, in_phase(leveled, turn_of(:copper)))
+}
+
 test "a challenge can be removed, but not a game that has started" {
   expect is_allowed(each("ann", "bo"), invited(), none)
   expect not is_allowed(each("ann", "bo", ""), after_turns(each(0, 3)), none, 24h)
