@@ -7,7 +7,7 @@ import server/access_test { Customer }
 import server/request_search
 import server/scenarios { Reply, TestClient, anonymous, as_user, day, kill, start, wait }
 import server/two_worlds
-import ./referee { Shown }
+import ./referee { Shown, Spot }
 
 with scenarios
 
@@ -59,6 +59,42 @@ test "both players see the same board, and nobody else sees it" {
   })
 }
 
+fn challenge_ann(bo: TestClient, size: Str) -> Reply {
+  bo.post("/games", json.object().put("rival", "ann").put("size", size).finish())
+}
+
+fn has_same_board(one: Reply, other: Reply) -> Bool {
+  ["pairs", "copper", "tin"].all(field => one.json_at(field) == other.json_at(field))
+}
+
+test "a challenge is level, and reading or accepting it doesn't change its board" {
+  with_server(() => {
+    (ann, bo) = (sign_up("ann"), sign_up("bo"))
+    made = challenge_ann(bo, "small")
+    path = "/games/{referee.checked_level(made.body).id}"
+    expect has_same_board(ann.get(path), made)
+    expect has_same_board(ann.post("{path}/accept", ""), made)
+  })
+}
+
+test "a member who keeps withdrawing gets boards that are level, honestly routed and varied" {
+  set_time_limit(5m)
+  with_server(() => {
+    (_, bo, size) = (sign_up("ann"), sign_up("bo"), each("small", "medium", "large"))
+    var layouts = Map<List<Spot>, Int>(), twins = Set<Bool>()
+    for _ in 0..200 {
+      made = challenge_ann(bo, size)
+      expect made.status() == 201
+      game = referee.checked_level(made.body)
+      layouts.increment(game.pairs.flat_map(pair => copy pair.pads))
+      twins.add(game.copper.twins_match)
+      expect bo.delete("/games/{game.id}").status() == 204
+    }
+
+    expect layouts.count((_, times) => times == 1) >= 195 and twins.size == 2
+  })
+}
+
 test "a member's games are listed newest first, a page at a time" {
   with_server(() => {
     (ann, bo, _) = (sign_up("ann"), sign_up("bo"), sign_up("cy"))
@@ -78,8 +114,7 @@ data Duel { ann: TestClient, bo: TestClient, path: Text }
 fn start_duel() -> Duel { duel_between(sign_up("ann"), sign_up("bo"), "small") }
 
 fn duel_between(ann: TestClient, bo: TestClient, size: Str) -> Duel {
-  wanted = json.object().put("rival", "ann").put("size", size).finish()
-  path = "/games/{bo.post("/games", wanted).text_at("id")}"
+  path = "/games/{challenge_ann(bo, size).text_at("id")}"
   expect ann.post("{path}/accept", "").text_at("status") == "playing"
   Duel { ann, bo, path }
 }
@@ -100,26 +135,32 @@ fn advance_body(game: Reply) -> Text {
   panic("the player to move has no way to advance")
 }
 
-test "two players who only advance finish the board that was held at the start" {
+// Both players only advance. Returns the finished game, which has the board that they began with.
+fn advance_to_the_end(duel: Duel) -> Reply {
+  first = duel.ann.get(duel.path)
+  var game = duel.ann.get(duel.path)
+  while game.text_at("status") == "playing" {
+    mover = if game.text_at("turn.seat") == "copper" { duel.ann } else { duel.bo }
+    game = mover.post("{duel.path}/moves", advance_body(game))
+    expect game.status() == 200
+  }
+
+  expect game.text_at("status") == "finished" and game.json_at("turn") == "null"
+  for i in 0..first.int_at("pairs.size") {
+    expect game.int_at("pairs.{i}.laid.size")
+      == first.int_at("pairs.{i}.laid.size") + first.int_at("pairs.{i}.held.size")
+  }
+
+  expect game.json_at("copper") == first.json_at("copper")
+  expect game.json_at("tin") == first.json_at("tin")
+  game
+}
+
+test "two players who only advance finish the board that was held at the start, and draw" {
   with_server(() => {
-    Duel { ann, bo, path } = start_duel()
-    first = ann.get(path)
-    var game = ann.get(path)
-    while game.text_at("status") == "playing" {
-      mover = if game.text_at("turn.seat") == "copper" { ann } else { bo }
-      game = mover.post("{path}/moves", advance_body(game))
-      expect game.status() == 200
-    }
-
-    expect game.text_at("status") == "finished" and game.json_at("turn") == "null"
-    for i in 0..6 {
-      expect game.int_at("pairs.{i}.laid.size") == 1 + first.int_at("pairs.{i}.held.size")
-    }
-
-    lead = game.int_at("copper.score") - game.int_at("tin.score")
-    expect game.json_at("copper") == first.json_at("copper")
-    expect game.json_at("winner")
-      == if lead > 0 { `"copper"` } else if lead < 0 { `"tin"` } else { "null" }
+    game = advance_to_the_end(duel_between(sign_up("ann"), sign_up("bo"), each("small", "large")))
+    expect game.int_at("copper.score") == game.int_at("tin.score")
+    expect game.json_at("winner") == "null"
   })
 }
 
@@ -275,12 +316,20 @@ test "the service advances for a player whose day runs out" {
   })
 }
 
-test "a game that both players abandon still ends" {
+fn log_in(name: Str) -> TestClient {
+  as_user(name)
+    .with_login(anonymous().post("/login", "name={name}&password={name}+password", :form))
+}
+
+test "a game that both players abandon still ends, in a draw" {
+  set_time_limit(120s)
   with_server(() => {
-    path = start_duel().path
-    wait(day * 60)
-    login = anonymous().post("/login", "name=ann&password=ann+password", :form)
-    expect as_user("ann").with_login(login).get(path).text_at("status") == "finished"
+    (size, days) = each(("small", 60), ("medium", 120))
+    path = duel_between(sign_up("ann"), sign_up("bo"), size).path
+    wait(day * days, jumps: 2 * days)
+    game = referee.checked(log_in("ann").get(path).body)
+    expect game.status == "finished" and game.winner is none
+    expect game.moves.all(move => move.by_service)
   })
 }
 

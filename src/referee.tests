@@ -55,8 +55,48 @@ fn steps_along(route: [Spot]) -> List<Text> {
   })
 }
 
+// Reads a new challenge, and fails the test unless it's level and no held route is padded.
+pub fn checked_level(body: Str) -> Shown {
+  game = with_board_checked(body)
+  expect game.status == "invited" and game.moves.is_empty()
+  expect game.copper.score == game.tin.score and game.copper.twins_match == game.tin.twins_match
+  for pair in game.pairs { expect pair.points == game.best_points(pair) }
+
+  game
+}
+
+// The most that any route for this pair scores, with every other pair's route left where it is.
+fn Shown.best_points(self, pair: ShownPair) -> Int? {
+  others = @pairs.filter(other => other.name != pair.name)
+  var taken = Set.of(others.flat_map(other => other.laid + other.held))
+
+  // `reached[cost]` has the spots that a route can get to at that cost.
+  var reached: List<List<Spot>> = [[pair.pads[0]]], cost = 0
+  while cost < reached.size {
+    for spot in replace(edit reached[cost], []) {
+      if spot == pair.pads[1] { return 50 - cost }
+      if not @has_room_for(spot) or taken.has(spot) { continue }
+      taken.add(spot)
+      reached.grow_to(cost + 4, [])
+      for step in step_names {
+        reached[cost + if step == "drill" { 3 } else { 1 }].push(spot.after(step))
+      }
+    }
+
+    cost += 1
+  }
+
+  none
+}
+
 // Reads a game, and fails the test unless all of it adds up.
 pub fn checked(body: Str) -> Shown {
+  game = with_board_checked(body)
+  check_turn(game)
+  game
+}
+
+fn with_board_checked(body: Str) -> Shown {
   game = json.decode_strict<Shown>(body)
   for pair in game.pairs { check_pair(game, pair) }
 
@@ -65,7 +105,6 @@ pub fn checked(body: Str) -> Shown {
 
   check_score(game, "copper", game.copper)
   check_score(game, "tin", game.tin)
-  check_turn(game)
   game
 }
 
