@@ -333,6 +333,49 @@ test "a game that both players abandon still ends, in a draw" {
   })
 }
 
+// The last version that dealt uneven boards saved this data, in a scene. The log's padding is cut.
+// Bo has a small game under way against Ann, and a large challenge, whose reply is challenge.json.
+fn with_old_data(scenario: fn()) {
+  scenarios.run(
+    main,
+    files: [
+      ("data/state.0", old_empty_log),
+      ("data/state.1", old_log),
+      ("data/state.end", old_log_end),
+    ],
+    scenario,
+  )
+}
+
+const old_empty_log: [u8] = embed "before_level/state.0"
+const old_log: [u8] = embed "before_level/state.1"
+const old_log_end: [u8] = embed "before_level/state.end"
+const old_challenge: Str = embed "before_level/challenge.json"
+
+test "a challenge from before boards were level keeps its board, and copper wins by it" {
+  with_old_data(() => {
+    (ann, bo) = (log_in("ann"), log_in("bo"))
+    path = "/games/{bo.get("/games").text_at("games.0.id")}"
+    expect bo.get(path).body == old_challenge.trim()
+    expect has_same_board(bo.get(path), ann.post("{path}/accept", ""))
+    game = advance_to_the_end(Duel { ann, bo, path })
+    expect game.int_at("copper.score") == 177 and game.int_at("tin.score") == 163
+    expect game.text_at("winner") == "copper"
+  })
+}
+
+test "a game that was under way on an uneven board plays on, and tin wins by it" {
+  with_old_data(() => {
+    wait(day + 1h)  // Bo's turn falls overdue.
+    (ann, bo) = (log_in("ann"), log_in("bo"))
+    path = "/games/{bo.get("/games").text_at("games.1.id")}"
+    expect referee.checked(bo.get(path).body).moves.map(move => move.by_service) == [false, true]
+    game = advance_to_the_end(Duel { ann, bo, path })
+    expect game.int_at("copper.score") == 114 and game.int_at("tin.score") == 130
+    expect game.text_at("winner") == "tin"
+  })
+}
+
 test "a week's outage costs one turn, and the next player gets a whole day" {
   with_server(() => {
     Duel { bo, path, .. } = start_duel()

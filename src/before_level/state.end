@@ -1,0 +1,2 @@
+
+2403019550 8652 11 2 3732
