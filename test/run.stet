@@ -1,5 +1,6 @@
 // Plays whole games on the largest board against the built server, several at once, with players
 // who try wild moves. Then it kills the server, and checks that the games are really on the disk.
+// First it times large challenges, since finding a level board takes longest there.
 import exec
 import json { Json }
 import random
@@ -68,8 +69,19 @@ fn play_duel(number: Int) -> (web.Client, Game) {
   (copper, game)
 }
 
+fn time_large_challenges() {
+  (_, challenger) = (sign_up("idle"), sign_up("picky"))
+  for _ in 0..200 {
+    sent = Clock.monotonic()
+    id = challenger.post_json<Game>("/games", `{"rival":"idle","size":"large"}`).id
+    if Clock.monotonic() - sent > 1s { panic("a challenge took over a second") }
+    _ = challenger.request("/games/{id}", web.Request { method: "DELETE" })
+  }
+}
+
 fn main() {
   var server = start()
+  time_large_challenges()
   duels = tasks.map_index(4, play_duel)
 
   _ = exec.stop(server, :kill, 0s)
