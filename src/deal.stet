@@ -22,6 +22,9 @@ pub fn deal(size: BoardSize, seed: Int) -> Board {
   claim score.total(result, :copper) == score.total(result, :tin)
   claim score.has_matching_twins(result, :copper) == score.has_matching_twins(result, :tin)
 
+  // The deal picks no winner.
+  claim score.leader(result) is none
+
   var rng = random.new(seed)
   loop {
     board = candidate(size, edit rng)
