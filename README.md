@@ -7,6 +7,8 @@ may lengthen your rival's routes, but you have to leave them possible.
 - The member who is challenged plays **copper** and moves first. The challenger plays **tin**, whose
   pads are copper's reflected in the diagonal. A board is `small` (8 × 8, 3 pairs each), `medium`
   (12 × 12, 4 each) or `large` (16 × 16, 6 each).
+- A board is dealt with the challenge, and starts **level**: the scores are equal, and either both
+  players' twins match or neither's do. Boards that were dealt before this rule stay as they were.
 - A pad is on one side. A pair's track grows from its first pad until it reaches the second.
 - A turn works on one of your pairs. It lays one to three steps of track (`north`, `east`, `south`
   or `west`), or drills one hole (`drill`) and so passes to the other side.
@@ -72,7 +74,7 @@ as `touches_copper` or `no_way_to_finish`. A write can be retried under an `idem
 ## What's proved
 The proofs take the server library's word for storing rows and for who is signed in.
 
-**Boards** (src/board.stet, src/moves.stet, src/score.stet)
+**Boards** (src/board.stet, src/deal.stet, src/moves.stet, src/score.stet)
 - Every board has an unbroken route for each pair. No two routes share a point, and none is on
   either side of another's hole. An accepted move adds exactly its steps to one of the mover's
   pairs, and leaves all other copper and pads in place. The router isn't proved, so for a new board
@@ -86,6 +88,8 @@ The proofs take the server library's word for storing rows and for who is signed
 - Nothing is proved about which sound routes the router picks, so it's only tested that they're
   cheap and fair. Scores depend on them for a player who follows them or misses a turn.
 - A board's scores follow the formula above.
+- A dealt board is level. The deal draws boards until one passes that check, so this is **checked on
+  every call**. That it soon finds one is only tested.
 
 **Games** (src/game.stet, src/ending.stet)
 - Only the challenged member can accept, and they move first. Either player can resign a game that's
@@ -103,8 +107,8 @@ The proofs take the server library's word for storing rows and for who is signed
 at each change, so a change that broke one would save nothing.
 - Only a game's players change it, or the service once a turn is overdue. A game that's over never
   changes.
-- A game begins as its challenger's challenge to someone else, on a bare board. Only a challenge can
-  be removed. A game's players and its earlier moves never change.
+- A game begins as its challenger's challenge to someone else, on a bare and level board. Only a
+  challenge can be removed. A game's players and its earlier moves never change.
 - Only the challenged member accepts, and nobody resigns for another. Otherwise a turn and its
   deadline change only with a move, which gives the next player 24 hours.
 - Moves are played one at a time, in turn, and are recorded truly. A board changes only by the move
@@ -129,6 +133,11 @@ that a challenge goes to the member who was named.
     routes, and leaves no held route that has a free shortcut.
 - That the held routes favor neither seat (src/fairness.tests). A move has the same result if the
   players trade seats, and players who play alike, and take turns to start, score alike on average.
+- That level boards are varied, and that none of their held routes could be cheaper with the others
+  left in place, on 200 of each size. Players who only advance, or never move, draw.
+- That a large challenge is answered within a second (test/run.stet). On four cores it took 22 ms on
+  average, and at most 185 ms in 3,000.
+- That games saved before boards were level still open and play on (src/before_level).
 - That the JSON and the drawing match the board. A referee that shares no code with the server
   (src/referee.tests) works out each pad, length, score, turn and refusal from the replies alone.
 - That both players are dealt the same job, the limits on challenges, and that a list has all of a
