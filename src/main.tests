@@ -415,7 +415,7 @@ test "either player can call off a challenge, and only one waits at a time" {
 test "when a challenge is accepted and withdrawn at once, only one of them happens" {
   with_server(() => {
     (ann, bo) = (sign_up("ann"), sign_up("bo"))
-    path = "/games/{challenge(bo, "ann").text_at("id")}"
+    path = "/games/{challenge_ann(bo, "small").text_at("id")}"
     statuses = simulate(only: [], () => tasks.map_index(2, i => {
       if i == 0 { ann.post("{path}/accept", "").status() } else { bo.delete(path).status() }
     }))
