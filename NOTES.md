@@ -9,7 +9,8 @@ None.
 3. On my turn I can always advance along the held route, so a game is never stuck.
 4. Copper that's been laid never moves, and a move lays just what its player asked for: a little
    track or one hole, on one of their own pairs.
-5. Nobody takes my turn, apart from the service once my day has run out, and no turn is played twice.
+5. Nobody takes my turn, apart from the service once my day has run out, or sooner with an order that
+   I left with `at_once`. No turn is played twice.
 6. The score comes from the finished board alone, and a game that's over never changes.
 7. Only its two players can see or change a game, and neither can accept or resign for the other.
 8. A game's players and its past moves never change, and nobody can shift a turn's deadline.
@@ -18,6 +19,12 @@ None.
 11. Every new game starts level, so no number of withdrawn challenges gains the challenger a lead.
     The scores are equal, bonus included, and either both players' twins match or neither's do.
 12. A board that has been dealt changes only by a move, even one from before boards had to be level.
+13. My orders are secret. My rival sees one only when it's played. Nothing else that they're sent
+    depends on my orders, or on whether I have any.
+14. The service lays only what I ordered, each order once at most and from the point where I meant it
+    to start, or else its usual advance.
+15. Orders reserve nothing. One that's waiting changes no held route, gets nobody's move refused, and
+    never stalls a game.
 
 ## Other rules
 - No held route of a new board is padded to even the scores. None could be made cheaper with all the
@@ -34,9 +41,20 @@ None.
   route wants the same points.
 - Only sign-ups, logins and started games are rationed.
 - Once a player has finished all their pairs, the other takes every turn.
-- On an overdue turn, the service advances the player's first unfinished pair as far as a turn
-  allows. The next day starts then, so an outage costs at most one turn. A move that arrives after
-  the deadline still counts if the service hasn't played yet.
+- On an overdue turn, the service plays the player's first order. If the board refuses it, that
+  pair's orders are dropped, and the next is tried. With none left, it advances their first
+  unfinished pair as far as a turn allows. The next day starts then, so an outage costs at most one
+  turn. A move or orders that arrive after the deadline still count if the service hasn't played yet.
+- With `at_once`, the first order is played within a second of each new turn. It waits for the
+  deadline if the board refuses it, if the turn came by a rival's move that changed any of the
+  player's held routes, or if the turn had begun before the orders were left.
+- A move by hand uses up the first order for its pair if it's the same, and otherwise cancels that
+  pair's orders.
+- Orders are refused for the game or the turn (404, 409) before their number, and for their number
+  before any one of them is tried.
+- `at_once` is shown as true only while an order is waiting. An empty list also clears `dropped`.
+- A preview of orders shows them as `orders`, as if they had been left. Its turn, status and `moves`
+  are those of the game as it stands.
 - A held route is the cheapest that the service found, and doesn't aim for the twins' bonus. Both
   players see all of them.
 - When a move makes two held routes want the same point, the mover's is asked to give way first. If
