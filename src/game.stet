@@ -1,6 +1,7 @@
 // A game between two members, as a plain value: whose turn it is, and how the game ends.
 import server/store
 import ./board { Board, Move }
+import ./orders { Orders, Plan }
 import ./pair { Pair, Seat }
 import ./score
 
@@ -17,6 +18,8 @@ pub type Game {
   pub readonly board: Board,
   pub readonly phase: Phase = :invited,
   pub readonly history: List<Played> = [],
+  copper_orders: Orders = Orders {},
+  tin_orders: Orders = Orders {},
 }
   // Whoever has to move has a pair to work on, and a finished game has no pair left.
   claim match @phase {
@@ -52,6 +55,10 @@ pub fn Game.seat_of(self, member_id: Str) -> Seat? {
 
 pub fn Game.player(self, seat: Seat) -> Str {
   if seat == :copper { @copper } else { @tin }
+}
+
+pub fn Game.orders_of(self, seat: Seat) -> read Orders {
+  if seat == :copper { @copper_orders } else { @tin_orders }
 }
 
 pub fn Game.turn_number(self) -> Int { @history.size + 1 }
@@ -93,6 +100,19 @@ pub fn Game.resign(edit self, seat: Seat) {
 
   _ = @current_turn()
   @phase = :resigned(seat)
+  @forget_orders()
+}
+
+// Tries a player's orders on the board as it is. It may be either player's turn.
+pub fn Game.plan(self, seat: Seat, turn_number: Int, wanted: [Move?]) -> Plan {
+  @check_turn_number(turn_number)
+  Plan(turn_number, @board, seat, wanted)
+}
+
+// The plan still fits the board if it's for this turn, since only a move changes a board.
+pub fn Game.leave_orders(edit self, seat: Seat, plan: Plan, at_once: Bool) {
+  @check_turn_number(plan.turn_number)
+  @set_orders(seat, Orders { moves: plan.moves, at_once })
 }
 
 // The move names its turn, so that one that's sent twice, or too late, isn't played on another.
@@ -111,7 +131,7 @@ pub fn Game.play(edit self, seat: Seat, turn_number: Int, move: Move, now: Momen
   }
 
   if @current_turn().seat != seat { fail OutOfTurn.not_your_turn }
-  if turn_number != @turn_number() { fail OutOfTurn.wrong_turn_number }
+  @check_turn_number(turn_number)
   @record(@board.after(seat, move), Played { seat, move, at: now, by_service: false })
 }
 
@@ -181,6 +201,20 @@ fn Game.current_turn(self) -> Turn {
   }
 }
 
+fn Game.check_turn_number(self, turn_number: Int) {
+  _ = @current_turn()
+  if turn_number != @turn_number() { fail OutOfTurn.wrong_turn_number }
+}
+
+fn Game.set_orders(edit self, seat: Seat, take orders: Orders) {
+  if seat == :copper { @copper_orders = orders } else { @tin_orders = orders }
+}
+
+fn Game.forget_orders(edit self) {
+  @copper_orders = Orders {}
+  @tin_orders = Orders {}
+}
+
 // Players alternate, and once one has finished all their pairs, the other takes every turn.
 fn Game.record(edit self, take board: Board, take played: Played) {
   rival = played.seat.rival()
@@ -193,4 +227,5 @@ fn Game.record(edit self, take board: Board, take played: Played) {
 
   @board = board
   @history.push(played)
+  if @is_over() { @forget_orders() }
 }

@@ -19,13 +19,29 @@ fn started(take game: Game) -> Game {
 }
 
 // A Game with its fields open, for tests that need one that its methods would never make.
-pub data Forgery { copper: Text, tin: Text, board: Board, phase: Phase, history: List<Played> }
+pub data Forgery {
+  copper: Text,
+  tin: Text,
+  board: Board,
+  phase: Phase,
+  history: List<Played>,
+  copper_orders: Orders,
+  tin_orders: Orders,
+}
 
 pub fn forged(take game: Game, change: fn(edit Forgery)) -> Game {
-  Game { copper, tin, board, phase, history } = take game
-  var it = Forgery { copper, tin, board, phase, history }
+  Game { copper, tin, board, phase, history, copper_orders, tin_orders } = take game
+  var it = Forgery { copper, tin, board, phase, history, copper_orders, tin_orders }
   change(edit it)
-  Game { copper: it.copper, tin: it.tin, board: it.board, phase: it.phase, history: it.history }
+  Game {
+    copper: it.copper,
+    tin: it.tin,
+    board: it.board,
+    phase: it.phase,
+    history: it.history,
+    copper_orders: it.copper_orders,
+    tin_orders: it.tin_orders,
+  }
 }
 
 test "a game starts when the challenged member accepts, and they move first" {

@@ -11,9 +11,9 @@ import ./referee { Shown, Spot }
 
 with scenarios
 
-fn with_server(scenario: fn()) { scenarios.run(main, scenario) }
+pub fn with_server(scenario: fn()) { scenarios.run(main, scenario) }
 
-fn sign_up(name: Str) -> TestClient {
+pub fn sign_up(name: Str) -> TestClient {
   as_user(name).with_login(anonymous().post("/join", "name={name}&password={name}+password", :form))
 }
 
@@ -59,7 +59,7 @@ test "both players see the same board, and nobody else sees it" {
   })
 }
 
-fn challenge_ann(bo: TestClient, size: Str) -> Reply {
+pub fn challenge_ann(bo: TestClient, size: Str) -> Reply {
   bo.post("/games", json.object().put("rival", "ann").put("size", size).finish())
 }
 
@@ -109,11 +109,11 @@ test "a member's games are listed newest first, a page at a time" {
 }
 
 // Ann plays copper and moves first, and Bo plays tin.
-data Duel { ann: TestClient, bo: TestClient, path: Text }
+pub data Duel { ann: TestClient, bo: TestClient, path: Text }
 
 fn start_duel() -> Duel { duel_between(sign_up("ann"), sign_up("bo"), "small") }
 
-fn duel_between(ann: TestClient, bo: TestClient, size: Str) -> Duel {
+pub fn duel_between(ann: TestClient, bo: TestClient, size: Str) -> Duel {
   path = "/games/{challenge_ann(bo, size).text_at("id")}"
   expect ann.post("{path}/accept", "").text_at("status") == "playing"
   Duel { ann, bo, path }
@@ -352,11 +352,16 @@ const old_log: [u8] = embed "before_level/state.1"
 const old_log_end: [u8] = embed "before_level/state.end"
 const old_challenge: Str = embed "before_level/challenge.json"
 
+// An old reply, as it should be now that there are orders.
+fn with_new_fields(reply: Str) -> Text {
+  reply.trim().trim_suffix("}") + `,"orders":{"at_once":false,"moves":[],"dropped":[]}}`
+}
+
 test "a challenge from before boards were level keeps its board, and copper wins by it" {
   with_old_data(() => {
     (ann, bo) = (log_in("ann"), log_in("bo"))
     path = "/games/{bo.get("/games").text_at("games.0.id")}"
-    expect bo.get(path).body == old_challenge.trim()
+    expect bo.get(path).body == with_new_fields(old_challenge)
     expect has_same_board(bo.get(path), ann.post("{path}/accept", ""))
     game = advance_to_the_end(Duel { ann, bo, path })
     expect game.int_at("copper.score") == 177 and game.int_at("tin.score") == 163
@@ -481,6 +486,7 @@ fn set_up_customer(name: Str) -> Customer {
   path = "/games/{challenge(rival, name).text_at("id")}"
   _ = host.post("{path}/accept", "")
   _ = host.post("{path}/preview", move_body(1, "A", `["drill"]`))
+  _ = host.put("{path}/orders", `{"turn":1,"moves":[{"pair":"B","steps":["drill"]}]}`)
   _ = host.post("{path}/moves", move_body(1, "A", `["drill"]`))
   _ = rival.post("{path}/moves", move_body(2, "E", `["drill"]`))
   _ = challenge(rival, name)

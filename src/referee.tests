@@ -7,6 +7,11 @@ pub data ShownPlayer { name: Text, score: Int, twins_match: Bool }
 pub data ShownTurn { number: Int, seat: Text, ends: Moment }
 pub data ShownMove { seat: Text, pair: Text, steps: List<Text>, at: Moment, by_service: Bool }
 
+pub data ShownOrder is Json { pair: Text, steps: List<Text> }
+pub data ShownDrop { pair: Text, steps: List<Text>, error: Text }
+
+pub data ShownOrders { at_once: Bool, moves: List<ShownOrder>, dropped: List<ShownDrop> }
+
 pub data ShownPair {
   name: Text,
   owner: Text,
@@ -31,7 +36,10 @@ pub data Shown is Json {
   width: Int,
   pairs: List<ShownPair>,
   moves: List<ShownMove>,
+  orders: ShownOrders,
 }
+
+pub const no_orders = ShownOrders { at_once: false, moves: [], dropped: [] }
 
 pub const step_names: List<Text> = ["north", "east", "south", "west", "drill"]
 
@@ -58,7 +66,7 @@ fn steps_along(route: [Spot]) -> List<Text> {
 // Reads a new challenge, and fails the test unless it's level and no held route is padded.
 pub fn checked_level(body: Str) -> Shown {
   game = with_board_checked(body)
-  expect game.status == "invited" and game.moves.is_empty()
+  expect game.status == "invited" and game.moves.is_empty() and game.orders == no_orders
   expect game.copper.score == game.tin.score and game.copper.twins_match == game.tin.twins_match
   for pair in game.pairs { expect pair.points == game.best_points(pair) }
 
@@ -137,7 +145,7 @@ fn check_turn(game: Shown) {
   unfinished = game.pairs.filter(pair => not pair.held.is_empty())
   if unfinished.is_empty() {
     lead = game.copper.score - game.tin.score
-    expect game.status == "finished" and game.turn is none
+    expect game.status == "finished" and game.turn is none and game.orders == no_orders
     expect game.winner == if lead > 0 { "copper" } else if lead < 0 { "tin" } else { none }
     return
   }

@@ -9,6 +9,7 @@ import ./deal { BoardSize }
 import ./diagram
 import ./game { OutOfTurn }
 import ./grid { Step }
+import ./orders { BadOrders, Plan, max_orders }
 import ./state { Seated, database }
 import ./views { GameView, Summary }
 
@@ -21,6 +22,7 @@ pub fn add_routes(edit router: http.Router<Text>) {
   router.write("POST /games/:id/accept", accept)
   router.read("POST /games/:id/preview", preview)
   router.write("POST /games/:id/moves", play)
+  router.write("PUT /games/:id/orders", leave_orders)
   router.write("POST /games/:id/resign", resign)
 }
 
@@ -126,6 +128,44 @@ fn play(caller: SignedIn<Text>, request: Request, id: Str, new: NewMove) -> Resp
 
     http.json_of(200, view(seated, tx.members))
   })
+}
+
+data NewOrder { pair: Text, steps: List<Step> }
+data NewOrders is Json { turn: Int, at_once: Bool = false, moves: List<NewOrder> }
+
+fn NewOrder.move(self) -> Move? { Move { pair: try views.pair_named(@pair), steps: @steps } }
+
+fn try_orders(request: Request, seated: Seated, new: NewOrders) -> Plan {
+  request.compute(() => {
+    seated.game.plan(seated.seat, new.turn, new.moves.map(NewOrder.move)) catch e {
+      match e {
+        BadOrders(why) => fail bad_orders(why)
+        OutOfTurn(why) => fail conflict(why)
+      }
+    }
+  })
+}
+
+fn leave_orders(caller: SignedIn<Text>, request: Request, id: Str, new: NewOrders) -> Response {
+  // Each order may need a search, so they're tried where they hold up no other writer. A refusal
+  // is still sent from the change, so that a retry gets its first reply after the turn has passed.
+  seated = database.state().game_for(caller, id)
+  plan = try_orders(request, seated, new) catch refusal {
+    return database.write(request, caller, (_, _) => fail refusal)
+  }
+
+  database.write(request, caller, (state, tx) => {
+    left = state.leave_orders(tx, id, plan, new.at_once) catch OutOfTurn(why) { fail conflict(why) }
+    http.json_of(200, view(left, tx.members))
+  })
+}
+
+fn bad_orders(bad: BadOrders) -> error.Error {
+  match bad {
+    :too_many =>
+      error.new(422, "you can leave at most {max_orders} orders", code: "too_many_orders")
+    :refused(position, why) => error.with_field(refused(why), "moves[{position}]")
+  }
 }
 
 fn refused(why: Refusal) -> error.Error {

@@ -9,6 +9,7 @@ import server/store
 import ./board { Board, Move }
 import ./game { Game, OutOfTurn, Played }
 import ./grid { Step }
+import ./orders { Plan }
 import ./pair { Pair, Seat }
 import ./score
 
@@ -182,6 +183,13 @@ pub fn State.resign(edit self, tx: Tx, id: Str) -> Seated {
 pub fn State.play(edit self, tx: Tx, id: Str, turn_number: Int, move: Move) -> Seated {
   var seated = @seated(tx.user_id, id)
   seated.game.play(seated.seat, turn_number, move, tx.now)
+  @games.put(id, seated.game)
+  seated
+}
+
+pub fn State.leave_orders(edit self, tx: Tx, id: Str, plan: Plan, at_once: Bool) -> Seated {
+  var seated = @seated(tx.user_id, id)
+  seated.game.leave_orders(seated.seat, plan, at_once)
   @games.put(id, seated.game)
   seated
 }

@@ -3,9 +3,10 @@
 import format
 import json { Json }
 import server/members { Members }
-import ./board { Board }
+import ./board { Board, Refusal }
 import ./game { Game }
 import ./grid { Point, Step }
+import ./orders { Orders }
 import ./pair { Seat }
 import ./score
 
@@ -55,11 +56,16 @@ PairView is Json { writes_null = true }
 
 data MoveView { seat: Seat, pair: Text, steps: List<Step>, at: Moment, by_service: Bool }
 
+data OrderView { pair: Text, steps: List<Step> }
+data DroppedView { pair: Text, steps: List<Step>, error: Refusal }
+data OrdersView { at_once: Bool, moves: List<OrderView>, dropped: List<DroppedView> }
+
 pub data GameView is Json {
   summary: format.Flat<Summary>,
   width: Int,
   pairs: List<PairView>,
   moves: List<MoveView>,
+  orders: OrdersView,
 }
 
 pub fn summarize(id: Str, game: Game, you: Seat, everyone: Members) -> Summary {
@@ -94,6 +100,19 @@ pub fn show(id: Str, game: Game, you: Seat, everyone: Members) -> GameView {
       steps: played.move.steps,
       at: played.at,
       by_service: played.by_service,
+    }),
+    orders: show_orders(game.orders_of(you)),
+  }
+}
+
+fn show_orders(orders: Orders) -> OrdersView {
+  OrdersView {
+    at_once: orders.at_once and not orders.moves.is_empty(),
+    moves: orders.moves.map(move => OrderView { pair: pair_name(move.pair), steps: move.steps }),
+    dropped: orders.dropped.map(it => DroppedView {
+      pair: pair_name(it.move.pair),
+      steps: it.move.steps,
+      error: it.why,
     }),
   }
 }

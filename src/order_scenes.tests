@@ -1,0 +1,112 @@
+// Orders, as players meet them on the real server.
+import json { Json }
+import server/scenarios { Reply, TestClient }
+import ./main { Duel, challenge_ann, duel_between, sign_up, with_server }
+import ./referee { Shown, ShownOrder, ShownOrders, no_orders }
+import ./sketch
+
+with scenarios
+
+// Ann has A, B and C, and her twins are A, of length 6, and B, of length 4.
+//
+//    top                          bottom
+//    0  1  2  3  4  5  6  7       0  1  2  3  4  5  6  7
+//  0 ·  ·  f  ·  ╭╌╌b  ·  ·     0 ·  ·  ○╌╌╮  ·  ·  ·  ·
+//  1 ·  ·  B╌╌╌╌╌╯  ·  ·  ·     1 ·  ·  ·  ╎  ·  ·  ·  ·
+//  2 c  E  ·  ·  d╌╌╌╌╌╌╌╌╮     2 ○  ·  ·  ╎  ·  ·  ·  ·
+//  3 ·  ╎  ○╌╌╌╌╌╌╌╌╌╌╌C  ╎     3 ╰╌╌╌╌╌○  ╎  ·  ·  ·  ·
+//  4 ·  ╎  a  ·  ·  ·  ·  ╎     4 ·  ·  ·  ╎  ·  ·  ·  ·
+//  5 e╌╌╯  ╎  ·  ·  ·  ·  D     5 ·  ·  ·  ╎  ·  ·  ·  ·
+//  6 ·  ·  ╎  F  ·  ·  ·  ·     6 ·  ·  ·  ○  ·  ·  ·  ·
+//  7 ·  ·  ╰╌╌╌╌╌╌╌╌A  ·  ·     7 ·  ·  ·  ·  ·  ·  ·  ·
+fn start_duel() -> Duel {
+  (ann, bo) = (sign_up("ann"), sign_up("bo"))
+  Random.below.answer_next(1)  // This is the deal's seed.
+  duel_between(ann, bo, "small")
+}
+
+// Reads moves such as "A:ww B:d", which is west twice on A, and then a hole on B.
+fn moves(text: Str) -> List<ShownOrder> {
+  text.words().map(word => {
+    (pair, letters) = word.cut(':')
+    ShownOrder { pair, steps: sketch.steps(letters else panic("no steps")).map(it => copy it.name) }
+  })
+}
+
+fn orders_body(turn: Int, text: Str, at_once: Bool = false) -> Text {
+  json.object().put("turn", turn).put("at_once", at_once).put("moves", moves(text)).finish()
+}
+
+fn waiting(text: Str, at_once: Bool = false) -> ShownOrders {
+  ShownOrders { at_once, moves: moves(text), dropped: [] }
+}
+
+fn shown(reply: Reply) -> Shown {
+  expect reply.status() == 200
+  referee.checked(reply.body)
+}
+
+fn Duel.seen_by(self, player: TestClient) -> Shown { shown(player.get(@path)) }
+
+fn Duel.leave(self, player: TestClient, text: Str, at_once: Bool = false) -> Shown {
+  turn = player.get(@path).int_at("turn.number")
+  shown(player.put("{@path}/orders", orders_body(turn, text, at_once)))
+}
+
+fn is_refused(reply: Reply, status: Int, code: Str) -> Bool {
+  reply.status() == status and reply.text_at("error") == code
+}
+
+test "orders can be left on either player's turn, and replaced, and nothing else changes" {
+  with_server(() => {
+    duel = start_duel()
+    (player, first, second) = each((duel.ann, "A:n B:e", "C:d"), (duel.bo, "D:s E:d", "F:w"))
+    before = duel.seen_by(player)
+    expect before.orders == no_orders
+    expect duel.leave(player, first, true) == Shown { ..before, orders: waiting(first, true) }
+    body = json.object().put("turn", 1).put("moves", moves(second)).finish()  // It has no at_once.
+    left = shown(player.put("{duel.path}/orders", body))
+    expect left == Shown { ..before, orders: waiting(second) } and duel.seen_by(player) == left
+  })
+}
+
+test "refused orders say why and where, and the earlier ones are kept" {
+  with_server(() => {
+    duel = start_duel()
+    (ann, path) = (duel.ann, "{duel.path}/orders")
+    kept = duel.leave(ann, "A:w")
+    for (text, code, field) in [
+      ("A:w B:e D:n", "not_your_pair", "moves[2]"),
+      ("A:w :e", "not_your_pair", "moves[1]"),
+      ("A:s :e", "off_the_board", "moves[0]"),
+      ("A:w B:e A:e", "touches_copper", "moves[2]"),
+      ("B:een B:e B:e", "pair_is_finished", "moves[2]"),
+      ("A:w A:wd", "not_one_turn", "moves[1]"),
+      ("A:e A:d A:e A:n A:d A:s", "no_way_to_finish", "moves[5]"),
+    ] {
+      reply = ann.put(path, orders_body(1, text))
+      expect is_refused(reply, 422, code) and reply.text_at("field") == field
+      expect duel.seen_by(ann) == kept
+    }
+
+    expect is_refused(ann.put(path, orders_body(1, "A:w ".repeat(51))), 422, "too_many_orders")
+    expect is_refused(ann.put(path, orders_body(2, "B:e")), 409, "wrong_turn_number")
+    expect is_refused(ann.put(path, orders_body(2, ":e ".repeat(51))), 409, "wrong_turn_number")
+    expect sign_up("cy").put(path, orders_body(1, "B:e")).status() == 404
+    expect duel.seen_by(ann) == kept
+    expect duel.leave(ann, "", at_once: each(true, false)).orders == no_orders
+  })
+}
+
+test "orders need a game that's under way, and go when it ends" {
+  with_server(() => {
+    duel = start_duel()
+    (ann, bo, body) = (duel.ann, duel.bo, orders_body(1, "A:d"))
+    challenge = "/games/{challenge_ann(bo, "small").text_at("id")}"
+    expect is_refused(ann.put("{challenge}/orders", body), 409, "not_started")
+    _ = duel.leave(ann, "A:w", at_once: true)
+    expect each(ann, bo).post("{duel.path}/resign", "").int_at("orders.moves.size") == 0
+    expect is_refused(ann.put("{duel.path}/orders", body), 409, "game_is_over")
+    expect json.decode<Shown>(ann.get(duel.path).body).orders == no_orders
+  })
+}

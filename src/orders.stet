@@ -1,0 +1,33 @@
+// The moves that a player has left for the service to play on their coming turns.
+import ./board { Board, Move, Refusal }
+import ./pair { Seat }
+
+pub const max_orders = 50
+
+pub data Dropped { move: Move, why: Refusal }
+
+// Each of a pair's moves goes on from the end of the one before, and the first from its copper.
+pub data Orders { moves: List<Move> = [], at_once: Bool = false, dropped: List<Dropped> = [] }
+
+// Orders that have been tried on one turn's board, and the board that they would leave.
+pub type Plan {
+  pub readonly turn_number: Int,
+  pub readonly moves: List<Move>,
+  pub readonly board: Board,
+}
+  claim @moves.size <= 50
+
+pub type BadOrders = too_many | refused(position: Size, why: Refusal)
+
+// Tries the orders in sequence, as if the rival never moved. One that names no pair is none.
+pub fn Plan.new(turn_number: Int, take board: Board, seat: Seat, wanted: [Move?]) -> Plan {
+  if wanted.size > max_orders { fail BadOrders.too_many }
+  var moves = List<Move>()
+  for position, order in wanted {
+    move = order else fail BadOrders.refused(position, :not_your_pair)
+    board = board.after(seat, move) catch Refusal(why) { fail BadOrders.refused(position, why) }
+    moves.push(move)
+  }
+
+  Plan { turn_number, moves, board }
+}
