@@ -486,7 +486,9 @@ fn set_up_customer(name: Str) -> Customer {
   path = "/games/{challenge(rival, name).text_at("id")}"
   _ = host.post("{path}/accept", "")
   _ = host.post("{path}/preview", move_body(1, "A", `["drill"]`))
-  _ = host.put("{path}/orders", `{"turn":1,"moves":[{"pair":"B","steps":["drill"]}]}`)
+  orders = `{"turn":1,"moves":[{"pair":"B","steps":["drill"]}]}`
+  _ = host.post("{path}/orders/preview", orders)
+  _ = host.put("{path}/orders", orders)
   _ = host.post("{path}/moves", move_body(1, "A", `["drill"]`))
   _ = rival.post("{path}/moves", move_body(2, "E", `["drill"]`))
   _ = challenge(rival, name)

@@ -37,6 +37,11 @@ fn orders_body(turn: Int, text: Str, at_once: Bool = false) -> Text {
   json.object().put("turn", turn).put("at_once", at_once).put("moves", moves(text)).finish()
 }
 
+fn move_body(turn: Int, text: Str) -> Text {
+  [move] = moves(text) else panic("that isn't one move")
+  json.object().put("turn", turn).put("pair", move.pair).put("steps", move.steps).finish()
+}
+
 fn waiting(text: Str, at_once: Bool = false) -> ShownOrders {
   ShownOrders { at_once, moves: moves(text), dropped: [] }
 }
@@ -86,6 +91,7 @@ test "refused orders say why and where, and the earlier ones are kept" {
     ] {
       reply = ann.put(path, orders_body(1, text))
       expect is_refused(reply, 422, code) and reply.text_at("field") == field
+      expect ann.post("{path}/preview", orders_body(1, text)).body == reply.body
       expect duel.seen_by(ann) == kept
     }
 
@@ -108,5 +114,30 @@ test "orders need a game that's under way, and go when it ends" {
     expect each(ann, bo).post("{duel.path}/resign", "").int_at("orders.moves.size") == 0
     expect is_refused(ann.put("{duel.path}/orders", body), 409, "game_is_over")
     expect json.decode<Shown>(ann.get(duel.path).body).orders == no_orders
+  })
+}
+
+// These lay B to its second pad by a detour, which makes it as long as its twin.
+const detour = "B:eee B:enw"
+
+test "a preview shows the pairs and scores that orders would leave, and saves nothing" {
+  with_server(() => {
+    duel = start_duel()
+    (ann, path) = (duel.ann, "{duel.path}/orders/preview")
+    before = duel.leave(ann, "C:w")
+    preview = json.decode_strict<Shown>(ann.post(path, orders_body(1, detour, true)).body)
+    expect preview.copper.twins_match and preview.copper.score == before.copper.score + 6
+    expect preview.pairs[1].held.is_empty() and preview.pairs[1].length == 6
+    var expected = Shown { ..before, copper: preview.copper, orders: waiting(detour, true) }
+    expected.pairs[1] = preview.pairs[1]
+    expect preview == expected and duel.seen_by(ann) == before
+
+    // This one reroutes Bo too, just as the move would.
+    ordered = json.decode_strict<Shown>(ann.post(path, orders_body(1, "C:n")).body)
+    moved = shown(ann.post("{duel.path}/preview", move_body(1, "C:n")))
+    expect ordered.pairs == moved.pairs and ordered.tin == moved.tin and moved.tin != before.tin
+
+    expect is_refused(ann.post(path, orders_body(2, detour)), 409, "wrong_turn_number")
+    expect sign_up("cy").post(path, orders_body(1, detour)).status() == 404
   })
 }

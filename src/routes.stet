@@ -22,6 +22,7 @@ pub fn add_routes(edit router: http.Router<Text>) {
   router.write("POST /games/:id/accept", accept)
   router.read("POST /games/:id/preview", preview)
   router.write("POST /games/:id/moves", play)
+  router.read("POST /games/:id/orders/preview", preview_orders)
   router.write("PUT /games/:id/orders", leave_orders)
   router.write("POST /games/:id/resign", resign)
 }
@@ -144,6 +145,14 @@ fn try_orders(request: Request, seated: Seated, new: NewOrders) -> Plan {
       }
     }
   })
+}
+
+// Shows the game with these orders, and the pairs and scores that they would leave. Saves nothing.
+fn preview_orders(caller: SignedIn<Text>, request: Request, id: Str, new: NewOrders) -> GameView {
+  var seated = database.state().game_for(caller, id)
+  plan = try_orders(request, seated, new)
+  seated.game.leave_orders(seated.seat, plan, new.at_once) catch why { fail conflict(why) }
+  views.show_on(plan.board, id, seated.game, seated.seat, database.members())
 }
 
 fn leave_orders(caller: SignedIn<Text>, request: Request, id: Str, new: NewOrders) -> Response {

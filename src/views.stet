@@ -69,6 +69,10 @@ pub data GameView is Json {
 }
 
 pub fn summarize(id: Str, game: Game, you: Seat, everyone: Members) -> Summary {
+  summarize_on(game.board, id, game, you, everyone)
+}
+
+fn summarize_on(board: Board, id: Str, game: Game, you: Seat, everyone: Members) -> Summary {
   Summary {
     id,
     status: match game.phase {
@@ -78,8 +82,8 @@ pub fn summarize(id: Str, game: Game, you: Seat, everyone: Members) -> Summary {
       :resigned(_) => :resigned
     },
     you,
-    copper: show_player(game, :copper, everyone),
-    tin: show_player(game, :tin, everyone),
+    copper: show_player(board, game.copper, :copper, everyone),
+    tin: show_player(board, game.tin, :tin, everyone),
     turn: if game.phase is :playing(turn) {
       TurnView { number: game.turn_number(), seat: turn.seat, ends: turn.ends }
     } else {
@@ -90,10 +94,15 @@ pub fn summarize(id: Str, game: Game, you: Seat, everyone: Members) -> Summary {
 }
 
 pub fn show(id: Str, game: Game, you: Seat, everyone: Members) -> GameView {
+  show_on(game.board, id, game, you, everyone)
+}
+
+// Shows the game with the pairs and scores of `board`, in place of its own.
+pub fn show_on(board: Board, id: Str, game: Game, you: Seat, everyone: Members) -> GameView {
   GameView {
-    summary: format.Flat(summarize(id, game, you, everyone)),
-    width: game.board.width,
-    pairs: List.filled_by(game.board.pairs.size, i => show_pair(game.board, i)),
+    summary: format.Flat(summarize_on(board, id, game, you, everyone)),
+    width: board.width,
+    pairs: List.filled_by(board.pairs.size, i => show_pair(board, i)),
     moves: game.history.map(played => MoveView {
       seat: played.seat,
       pair: pair_name(played.move.pair),
@@ -117,11 +126,11 @@ fn show_orders(orders: Orders) -> OrdersView {
   }
 }
 
-fn show_player(game: Game, seat: Seat, everyone: Members) -> Player {
+fn show_player(board: Board, member_id: Str, seat: Seat, everyone: Members) -> Player {
   Player {
-    name: everyone.get(game.player(seat))?.name else panic("members are never removed"),
-    score: score.total(game.board, seat),
-    twins_match: score.has_matching_twins(game.board, seat),
+    name: everyone.get(member_id)?.name else panic("members are never removed"),
+    score: score.total(board, seat),
+    twins_match: score.has_matching_twins(board, seat),
   }
 }
 
