@@ -225,6 +225,7 @@ fn Game.record(edit self, take board: Board, take played: Played) {
     :playing(Turn { seat, ends: played.at + turn_time })
   }
 
+  @set_orders(played.seat, @orders_of(played.seat).after(played.move))
   @board = board
   @history.push(played)
   if @is_over() { @forget_orders() }

@@ -58,6 +58,10 @@ fn Duel.leave(self, player: TestClient, text: Str, at_once: Bool = false) -> Sho
   shown(player.put("{@path}/orders", orders_body(turn, text, at_once)))
 }
 
+fn Duel.play(self, player: TestClient, text: Str) -> Shown {
+  shown(player.post("{@path}/moves", move_body(player.get(@path).int_at("turn.number"), text)))
+}
+
 fn is_refused(reply: Reply, status: Int, code: Str) -> Bool {
   reply.status() == status and reply.text_at("error") == code
 }
@@ -139,5 +143,33 @@ test "a preview shows the pairs and scores that orders would leave, and saves no
 
     expect is_refused(ann.post(path, orders_body(2, detour)), 409, "wrong_turn_number")
     expect sign_up("cy").post(path, orders_body(1, detour)).status() == 404
+  })
+}
+
+test "a move by hand uses up its pair's first order, or else cancels that pair's orders" {
+  with_server(() => {
+    (move, left) = each(
+      ("B:e", "A:w A:ww"),
+      ("A:w", "B:e A:ww"),
+      ("A:n", "B:e"),
+      ("A:ww", "B:e"),  // It's the same as the second order, but starts from another point.
+      ("C:w", "A:w B:e A:ww"),
+    )
+
+    duel = start_duel()
+    _ = duel.leave(duel.ann, "A:w B:e A:ww")
+    expect duel.ann.post("{duel.path}/moves", move_body(1, "A:s")).status() == 422
+    expect shown(duel.ann.post("{duel.path}/preview", move_body(1, move))).orders == waiting(left)
+    expect duel.seen_by(duel.ann).orders == waiting("A:w B:e A:ww")
+    expect duel.play(duel.ann, move).orders == waiting(left)
+    expect duel.seen_by(duel.ann).orders == waiting(left)
+  })
+}
+
+test "of two equal orders, a move uses up only one" {
+  with_server(() => {
+    duel = start_duel()
+    _ = duel.leave(duel.ann, "A:w A:w")
+    expect duel.play(duel.ann, "A:w").orders == waiting("A:w")
   })
 }

@@ -9,6 +9,19 @@ pub data Dropped { move: Move, why: Refusal }
 // Each of a pair's moves goes on from the end of the one before, and the first from its copper.
 pub data Orders { moves: List<Move> = [], at_once: Bool = false, dropped: List<Dropped> = [] }
 
+// The orders that are left once their player has made this move, by hand or by order. If it isn't
+// its pair's first order, the pair's others would start from the wrong point, so they all go.
+pub fn Orders.after(self, played: Move) -> Orders {
+  var moves = copy @moves
+  if moves.find_where(move => move.pair == played.pair) is some(first) and moves[first] == played {
+    _ = moves.remove(first)
+  } else {
+    moves.retain(move => move.pair != played.pair)
+  }
+
+  Orders { ..self, moves }
+}
+
 // Orders that have been tried on one turn's board, and the board that they would leave.
 pub type Plan {
   pub readonly turn_number: Int,
