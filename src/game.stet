@@ -9,7 +9,7 @@ const turn_time = 24h
 
 pub data Turn { seat: Seat, ends: Moment }
 pub type Phase = invited | playing(Turn) | finished | resigned(Seat)
-pub data Played { seat: Seat, move: Move, at: Moment, by_service: Bool }
+pub data Played { seat: Seat, move: Move, at: Moment, by_service: Bool, by_order: Bool = false }
 
 // `copper` and `tin` are the players' member ids.
 pub type Game {
@@ -135,8 +135,9 @@ pub fn Game.play(edit self, seat: Seat, turn_number: Int, move: Move, now: Momen
   @record(@board.after(seat, move), Played { seat, move, at: now, by_service: false })
 }
 
-// When a player's day has run out, the service advances their first unfinished pair. The next day
-// starts now, and not at the missed deadline, so an outage costs nobody more than one turn.
+// When a player's day has run out, the service plays the first of their orders that the board
+// accepts, or else advances for them. The next day starts now, and not at the missed deadline, so
+// an outage costs nobody more than one turn.
 pub fn Game.play_overdue_turn(edit self, now: Moment) {
   claim if (old @phase) is :playing(turn) and turn.ends <= now {
     @history.last() is some(played)
@@ -144,21 +145,54 @@ pub fn Game.play_overdue_turn(edit self, now: Moment) {
       and played.at == now
       and played.by_service
       and @follows(old self, played)
-      and played.move == (old @board).advance(played.move.pair)
-      and not (old @board.pairs)[..played.move.pair].any(pair => is_work_for(pair, turn.seat))
-      and every i, pair in old @board.pairs { @board.pairs[i].route == pair.route }
+      and (played.by_order or @is_advanced(old self, played))
   } else {
     self == old self
   }
 
-  claim never panics
-
   :playing(turn) = @phase else return
   if now < turn.ends { return }
-  pair = @board.pairs.find_where(pair => pair.owner == turn.seat and not pair.is_finished())
+  while not @orders_of(turn.seat).moves.is_empty() {
+    move = copy @orders_of(turn.seat).moves[0]
+    @play_order(turn.seat, move, now) catch why {
+      @set_orders(turn.seat, @orders_of(turn.seat).dropping(move.pair, why))
+      continue
+    }
+
+    return
+  }
+
+  @advance_for(turn.seat, now)
+}
+
+fn Game.play_order(edit self, seat: Seat, move: Move, now: Moment) {
+  @record(@board.after(seat, move), Played {
+    seat,
+    move,
+    at: now,
+    by_service: true,
+    by_order: true,
+  })
+}
+
+fn Game.advance_for(edit self, seat: Seat, now: Moment) {
+  proved require @board.has_work_for(seat)
+  claim never panics
+
+  pair = @board.pairs.find_where(pair => pair.owner == seat and not pair.is_finished())
     else panic("the player to move has a pair to finish")
-  played = Played { seat: turn.seat, move: @board.advance(pair), at: now, by_service: true }
+  played = Played { seat, move: @board.advance(pair), at: now, by_service: true }
   @record(@board.after_advance(pair), played)
+}
+
+// The move went as far as it could along the player's first unfinished pair, and changed no route.
+spec fn Game.is_advanced(self, was: Game, played: Played) -> Bool {
+  played.move.pair < was.board.pairs.size
+    and not was.board.pairs[played.move.pair].is_finished()
+    and played.move == was.board.advance(played.move.pair)
+    and not was.board.pairs[..played.move.pair].any(pair => is_work_for(pair, played.seat))
+    and @board.pairs.size == was.board.pairs.size
+    and every i, pair in was.board.pairs { @board.pairs[i].route == pair.route }
 }
 
 // Exactly one more move has been played, which is this one, and the turn has passed on.

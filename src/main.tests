@@ -316,7 +316,7 @@ test "the service advances for a player whose day runs out" {
   })
 }
 
-fn log_in(name: Str) -> TestClient {
+pub fn log_in(name: Str) -> TestClient {
   as_user(name)
     .with_login(anonymous().post("/login", "name={name}&password={name}+password", :form))
 }
@@ -351,10 +351,12 @@ const old_empty_log: [u8] = embed "before_level/state.0"
 const old_log: [u8] = embed "before_level/state.1"
 const old_log_end: [u8] = embed "before_level/state.end"
 const old_challenge: Str = embed "before_level/challenge.json"
+const old_game: Str = embed "before_level/game.json"  // Bo's view, just before there were orders.
 
 // An old reply, as it should be now that there are orders.
 fn with_new_fields(reply: Str) -> Text {
-  reply.trim().trim_suffix("}") + `,"orders":{"at_once":false,"moves":[],"dropped":[]}}`
+  reply.trim().trim_suffix("}").replace(`"by_service":false`, `"by_service":false,"by_order":false`)
+    + `,"orders":{"at_once":false,"moves":[],"dropped":[]}}`
 }
 
 test "a challenge from before boards were level keeps its board, and copper wins by it" {
@@ -378,6 +380,20 @@ test "a game that was under way on an uneven board plays on, and tin wins by it"
     game = advance_to_the_end(Duel { ann, bo, path })
     expect game.int_at("copper.score") == 114 and game.int_at("tin.score") == 130
     expect game.text_at("winner") == "tin"
+  })
+}
+
+test "a game that was saved before there were orders opens as it was, and can have them" {
+  with_old_data(() => {
+    (ann, bo) = (log_in("ann"), log_in("bo"))
+    path = "/games/{bo.get("/games").text_at("games.1.id")}"
+    expect bo.get(path).body == with_new_fields(old_game)
+    expect referee.checked(ann.get(path).body).orders == referee.no_orders
+    _ = bo.put("{path}/orders", `{"turn":2,"moves":[{"pair":"F","steps":["west"]}]}`)
+    _ = ann.put("{path}/orders", `{"turn":2,"moves":[{"pair":"C","steps":["north"]}]}`)
+    wait(day * 2 + 1h)
+    expect referee.checked(bo.get(path).body).moves.map(move => (move.pair[..], move.by_order))
+      == [("A", false), ("F", true), ("C", true)]
   })
 }
 

@@ -1,8 +1,8 @@
 // Orders, as players meet them on the real server.
 import json { Json }
-import server/scenarios { Reply, TestClient }
-import ./main { Duel, challenge_ann, duel_between, sign_up, with_server }
-import ./referee { Shown, ShownOrder, ShownOrders, no_orders }
+import server/scenarios { Reply, TestClient, day, kill, start, wait }
+import ./main { Duel, challenge_ann, duel_between, log_in, sign_up, with_server }
+import ./referee { Shown, ShownDrop, ShownOrder, ShownOrders, no_orders }
 import ./sketch
 
 with scenarios
@@ -171,5 +171,80 @@ test "of two equal orders, a move uses up only one" {
     duel = start_duel()
     _ = duel.leave(duel.ann, "A:w A:w")
     expect duel.play(duel.ann, "A:w").orders == waiting("A:w")
+  })
+}
+
+// The game's moves, with "!" after an order, and "?" after the service's advance.
+fn Shown.record(self) -> Text {
+  @moves
+    .map(move => {
+      mark = if move.by_order { "!" } else if move.by_service { "?" } else { "" }
+      "{move.pair}:{move.steps.map(step => step[..1]).join("")}{mark}"
+    })
+    .join(" ")
+}
+
+test "a player who is away has an order played on each overdue turn, and wins by her twins" {
+  with_server(() => {
+    duel = start_duel()
+    _ = duel.leave(duel.ann, detour)
+    wait(day - 1m)
+    expect duel.seen_by(duel.ann).record() == ""
+    wait(2m)
+    kill()
+    start([])
+    expect duel.seen_by(duel.ann).record() == "B:eee!"
+    expect duel.seen_by(duel.ann).orders == waiting("B:enw")
+
+    wait(day * 30)
+    game = duel.seen_by(log_in("ann"))
+    expect game.record().starts_with("B:eee! D:nnn? B:enw! D:www? A:www? ")
+    expect game.moves.count(move => move.by_order) == 2
+    expect game.winner == "copper" and game.copper.score == game.tin.score + 6
+  })
+}
+
+fn dropped(text: Str, error: Str) -> List<ShownDrop> {
+  moves(text).map(move => ShownDrop { pair: move.pair, steps: move.steps, error })
+}
+
+test "at the deadline a blocked pair's orders are dropped, for the next order or an advance" {
+  with_server(() => {
+    (orders, played) = each(("A:n A:w B:e", "B:e!"), ("A:n B:e A:w", "B:e!"), ("A:n A:w", "A:www?"))
+    duel = start_duel()
+    _ = duel.play(duel.ann, "C:w")
+    _ = duel.leave(duel.ann, orders)
+    _ = duel.play(duel.bo, "D:sww")
+    wait(day - 1m)
+    expect duel.seen_by(duel.ann).orders == waiting(orders)
+    wait(2m)
+    game = duel.seen_by(duel.ann)
+    expect game.record() == "C:w D:sww {played}"
+    expect game.orders == ShownOrders { ..no_orders, dropped: dropped("A:n A:w", "touches_copper") }
+    expect duel.seen_by(duel.bo).orders == no_orders
+  })
+}
+
+test "dropped orders add up until orders are next left, or the game ends" {
+  with_server(() => {
+    duel = start_duel()
+    _ = duel.play(duel.ann, "C:w")
+    _ = duel.leave(duel.ann, "A:n B:e C:s")
+    _ = duel.play(duel.bo, "D:sww")
+    wait(day + 1m)
+    _ = duel.play(duel.bo, "D:nn")
+    wait(day + 1m)
+    expect duel.ann.put("{duel.path}/orders", orders_body(6, "D:n")).status() == 422
+    expect duel.seen_by(duel.ann).orders.dropped == dropped("A:n C:s", "touches_copper")
+
+    match each(0..3) {
+      0 => expect duel.leave(duel.ann, "").orders == no_orders
+      1 => expect duel.leave(duel.ann, "B:e").orders == waiting("B:e")
+      else => {
+        wait(day * 40)
+        game = duel.seen_by(log_in("ann"))
+        expect game.status == "finished" and game.orders == no_orders
+      }
+    }
   })
 }

@@ -22,6 +22,16 @@ pub fn Orders.after(self, played: Move) -> Orders {
   Orders { ..self, moves }
 }
 
+// The orders that are left once the board has refused this pair's first one.
+pub fn Orders.dropping(self, pair: Size, why: Refusal) -> Orders {
+  lost = @moves.filter(move => move.pair == pair)
+  Orders {
+    ..self,
+    moves: @moves.filter(move => move.pair != pair),
+    dropped: @dropped + lost.map(move => Dropped { move, why }),
+  }
+}
+
 // Orders that have been tried on one turn's board, and the board that they would leave.
 pub type Plan {
   pub readonly turn_number: Int,

@@ -5,7 +5,15 @@ import json { Json }
 pub data Spot { x: Int, y: Int, side: Text }
 pub data ShownPlayer { name: Text, score: Int, twins_match: Bool }
 pub data ShownTurn { number: Int, seat: Text, ends: Moment }
-pub data ShownMove { seat: Text, pair: Text, steps: List<Text>, at: Moment, by_service: Bool }
+
+pub data ShownMove {
+  seat: Text,
+  pair: Text,
+  steps: List<Text>,
+  at: Moment,
+  by_service: Bool,
+  by_order: Bool,
+}
 
 pub data ShownOrder is Json { pair: Text, steps: List<Text> }
 pub data ShownDrop { pair: Text, steps: List<Text>, error: Text }
@@ -126,7 +134,7 @@ fn check_pair(game: Shown, pair: ShownPair) {
   expect pair.points == 50 - pair.length - 3 * pair.holes
 
   moves = game.moves.filter(move => move.pair == pair.name)
-  expect moves.all(move => move.seat == pair.owner)
+  expect moves.all(move => move.seat == pair.owner and (move.by_service or not move.by_order))
   expect steps_along(pair.laid) == moves.flat_map(move => copy move.steps)
 
   ahead = steps[pair.laid.size - 1..].first_items(3)

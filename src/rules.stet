@@ -31,6 +31,7 @@ fn is_turn_taken(was: Game, now: Game, tx: Tx) -> Bool {
   player = if turn.seat == :copper { was.copper[..] } else { was.tin[..] }
   played.seat == turn.seat
     and played.at == tx.now
+    and (played.by_service or not played.by_order)
     and if played.by_service { is_service_turn(was, tx) } else { tx.user_id == player }
 }
 
@@ -44,7 +45,7 @@ fn is_laid_as_played(was: Board, now: Board, played: Played) -> Bool {
     and now.pairs.size == was.pairs.size
     and every i in 0..was.pairs.size {
       has_gained(was.pairs[i], now.pairs[i], if i == moved { steps[..] } else { [] })
-        and (not played.by_service or now.pairs[i].route == was.pairs[i].route)
+        and (not played.by_service or played.by_order or now.pairs[i].route == was.pairs[i].route)
     }
 }
 

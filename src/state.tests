@@ -155,6 +155,7 @@ test "a move's record says whose it is, who played it and when" {
   (game, next) = (after_turns(0), after_turns(1))
   expect not is_allowed("ann", game, forged(next, it => it.history[0].by_service = true))
   expect not is_allowed("ann", game, forged(next, it => it.history[0].at += 1ms))
+  expect not is_allowed("ann", game, forged(next, it => it.history[0].by_order = true))
   unsigned = forged(after_service_turn(24h), it => it.history[0].by_service = false)
   expect not is_allowed("", game, unsigned, 24h)
 }
@@ -217,7 +218,7 @@ test "a move is one turn's worth, on the mover's own pair" {
   expect not may_leave(on_pair(1, "e"), on_rival, seat: each(Seat.all))
 }
 
-test "a player's move can change the held routes, but the service's can't" {
+test "a player's move can change the held routes, but the service's advance can't" {
   by_service = each(true, false)
   straight = ann_pair("eeeeee", laid: 4)
   expect may_leave(on_pair(0, "e"), board_with(8, [straight, bo_pair()]), by_service)

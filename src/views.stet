@@ -54,7 +54,14 @@ data PairView {
 
 PairView is Json { writes_null = true }
 
-data MoveView { seat: Seat, pair: Text, steps: List<Step>, at: Moment, by_service: Bool }
+data MoveView {
+  seat: Seat,
+  pair: Text,
+  steps: List<Step>,
+  at: Moment,
+  by_service: Bool,
+  by_order: Bool,
+}
 
 data OrderView { pair: Text, steps: List<Step> }
 data DroppedView { pair: Text, steps: List<Step>, error: Refusal }
@@ -109,6 +116,7 @@ pub fn show_on(board: Board, id: Str, game: Game, you: Seat, everyone: Members) 
       steps: played.move.steps,
       at: played.at,
       by_service: played.by_service,
+      by_order: played.by_order,
     }),
     orders: show_orders(game.orders_of(you)),
   }
