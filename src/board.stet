@@ -28,6 +28,12 @@ pub fn Board.has_work_for(self, seat: Seat) -> Bool {
   @pairs.any(pair => pair.owner == seat and not pair.is_finished())
 }
 
+// Whether each of this player's pairs has the route that it had on the board `was`.
+pub fn Board.has_routes_of(self, was: Board, seat: Seat) -> Bool {
+  @pairs.size == was.pairs.size
+    and every i, pair in was.pairs { pair.owner != seat or @pairs[i].route == pair.route }
+}
+
 pub fn Board.is_finished(self) -> Bool { @pairs.all(pair => pair.is_finished()) }
 
 // No pair has copper, a pad or a held route where another has, or on either side of its holes.

@@ -165,6 +165,24 @@ pub fn Game.play_overdue_turn(edit self, now: Moment) {
   @advance_for(turn.seat, now)
 }
 
+// Plays the order that a new turn has made due. If the board refuses it, nothing is dropped, and
+// the player has the rest of their day.
+pub fn Game.play_due_order(edit self, now: Moment) {
+  :playing(turn) = @phase else return
+  orders = copy @orders_of(turn.seat)
+  if not orders.is_due { return }
+  @play_order(turn.seat, orders.moves[0], now) catch _ {
+    @set_orders(turn.seat, Orders { ..orders, is_due: false })
+  }
+}
+
+// When the service next has to look at this game. An order is due just after its turn begins, so
+// that two in a row never have the same time, which would look like a job that did nothing.
+pub fn Game.due_at(self) -> Moment? {
+  :playing(turn) = @phase else return none
+  if @orders_of(turn.seat).is_due { turn.ends - turn_time + 1ms } else { turn.ends }
+}
+
 fn Game.play_order(edit self, seat: Seat, move: Move, now: Moment) {
   @record(@board.after(seat, move), Played {
     seat,
@@ -260,6 +278,13 @@ fn Game.record(edit self, take board: Board, take played: Played) {
   }
 
   @set_orders(played.seat, @orders_of(played.seat).after(played.move))
+
+  // A player whom the rival has just rerouted gets their day to think again.
+  is_rerouted = seat != played.seat and not board.has_routes_of(@board, seat)
+  next = @orders_of(seat)
+  is_due = next.at_once and not next.moves.is_empty() and not is_rerouted
+  @set_orders(seat, Orders { ..next, is_due })
+
   @board = board
   @history.push(played)
   if @is_over() { @forget_orders() }

@@ -98,6 +98,36 @@ test "the service leaves a game alone until its deadline, and then passes the tu
   expect game.phase == :playing(Turn { seat: :tin, ends: now + 24h })
 }
 
+fn leave(edit game: Game, seat: Seat, pair: Size, turns: [Str]) {
+  wanted = turns.map(letters => some(Move { pair, steps: steps(letters) }))
+  game.leave_orders(seat, game.plan(seat, game.turn_number(), wanted), at_once: true)
+}
+
+test "an order that's due waits if its player leaves new ones first, but not if the rival does" {
+  var game = started(short_game())
+  leave(edit game, :tin, 1, ["e"])
+  game.play(:copper, 1, Move { pair: 0, steps: steps("e") }, noon)
+  seat = each(Seat.all)
+  leave(edit game, seat, Int(seat), ["e"])
+  game.play_due_order(noon)
+  expect game.history.size == if seat == :tin { 1 } else { 2 }
+}
+
+test "a player who goes on alone isn't held back by rerouting themselves" {
+  var game = started(short_game())
+  leave(edit game, :tin, 1, ["s", "s"])
+  game.play(:copper, 1, game.board.advance(0), noon)
+  for _ in 0..2 { game.play_due_order(noon) }
+  expect game.board.pairs[1].tip() == top(0, 3) and game.due_at() == noon + 24h
+}
+
+test "orders are refused if a move was played after they were tried" {
+  var game = started(short_game())
+  plan = game.plan(:copper, 1, [Move { pair: 0, steps: steps("e") }])
+  game.play(:copper, 1, plan.moves[0], noon)
+  expect game.leave_orders(:copper, plan, at_once: false) fails OutOfTurn.wrong_turn_number
+}
+
 // Rebuilds the copper from the pads and the history alone, and fails if a point is used twice.
 fn replay(game: Game) -> List<List<Point>> {
   var tracks = game.board.pairs.map(pair => List.filled(1, pair.start()))

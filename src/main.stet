@@ -17,7 +17,7 @@ import ./state { database }
 fn add_routes(edit router: http.Router<Text>) {
   accounts.add_routes(edit router)
   routes.add_routes(edit router)
-  router.background(() => state.play_overdue_turns())
+  router.background(() => state.play_due_turns())
   router.health("/healthz", () => true)
 }
 

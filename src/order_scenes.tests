@@ -248,3 +248,73 @@ test "dropped orders add up until orders are next left, or the game ends" {
     }
   })
 }
+
+const ann_advances = "A:www A:nnn B:een B:e C:www C:w C:d C:wwn C:d"
+const bo_advances = "D:nnn D:www E:sss E:w F:d F:nn F:nn F:n F:n F:w F:d"
+
+test "with at_once, each player's orders follow within a second, from the next turn to the end" {
+  with_server(() => {
+    duel = start_duel()
+    dealt = duel.seen_by(duel.ann)
+    _ = duel.leave(duel.ann, ann_advances, at_once: true)
+    _ = duel.leave(duel.bo, bo_advances, at_once: true)
+    wait(1h)
+    expect duel.seen_by(duel.ann) == Shown { ..dealt, orders: waiting(ann_advances, true) }
+
+    reply = duel.play(duel.ann, "A:www")
+    expect reply.record() == "A:www" and reply.turn?.number == 2
+    expect reply.orders == waiting(ann_advances.trim_prefix("A:www"), true)
+    wait(21s)
+    game = duel.seen_by(duel.ann)
+    expect game.status == "finished" and game.winner is none
+    expect game.copper == dealt.copper and game.tin == dealt.tin
+    expect game.record().ends_with("C:d! F:n! F:w! F:d!")  // Bo goes on alone.
+    for i in 1..game.moves.size {
+      expect game.moves[i].by_order and game.moves[i].at - game.moves[i - 1].at < 1s
+    }
+  })
+}
+
+test "an order follows at once if the rival's move leaves its player's routes alone" {
+  with_server(() => {
+    duel = start_duel()
+    _ = duel.play(duel.ann, "C:w")
+    before = duel.leave(duel.ann, "B:e", at_once: true)
+    move = each("D:nnn", "E:ssw")  // The second changes only Bo's own route.
+    after = duel.play(duel.bo, move)
+    expect after.record() == "C:w {move}" and after.pairs[..3] == before.pairs[..3]
+    wait(1s)
+    game = duel.seen_by(duel.ann)
+    expect game.record() == "C:w {move} B:e!" and game.orders == no_orders
+  })
+}
+
+test "an order is held back for the day if the rival reroutes its player, or blocks it" {
+  with_server(() => {
+    (orders, move, lost) = each(("B:e", "F:w", ""), ("C:see B:e", "D:nnn", "C:see"))
+    duel = start_duel()
+    _ = duel.play(duel.ann, "C:w")
+    before = duel.leave(duel.ann, orders, at_once: true)
+    after = duel.play(duel.bo, move)
+    expect (after.pairs[..3] != before.pairs[..3]) == lost.is_empty()
+    wait(day - 1m)
+    expect duel.seen_by(duel.ann) == Shown { ..after, you: "copper", orders: before.orders }
+    wait(2m)
+    game = duel.seen_by(duel.ann)
+    expect game.record() == "C:w {move} B:e!"
+    expect game.orders == ShownOrders { ..no_orders, dropped: dropped(lost, "touches_copper") }
+  })
+}
+
+test "a rival's order holds back like any move, and only for that turn" {
+  with_server(() => {
+    duel = start_duel()
+    _ = duel.leave(duel.ann, "B:e B:e", at_once: true)
+    _ = duel.leave(duel.bo, "F:w D:n", at_once: true)
+    _ = duel.play(duel.ann, "C:w")
+    wait(day - 1m)
+    expect duel.seen_by(duel.ann).record() == "C:w F:w!"
+    wait(2m)
+    expect duel.seen_by(duel.ann).record() == "C:w F:w! B:e! D:n! B:e!"
+  })
+}

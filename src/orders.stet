@@ -7,7 +7,13 @@ pub const max_orders = 50
 pub data Dropped { move: Move, why: Refusal }
 
 // Each of a pair's moves goes on from the end of the one before, and the first from its copper.
-pub data Orders { moves: List<Move> = [], at_once: Bool = false, dropped: List<Dropped> = [] }
+// `is_due` means that the turn has come, and the service is about to try the first one at once.
+pub data Orders {
+  moves: List<Move> = [],
+  at_once: Bool = false,
+  is_due: Bool = false,
+  dropped: List<Dropped> = [],
+} where not is_due or (at_once and moves.size > 0)
 
 // The orders that are left once their player has made this move, by hand or by order. If it isn't
 // its pair's first order, the pair's others would start from the wrong point, so they all go.
@@ -19,7 +25,7 @@ pub fn Orders.after(self, played: Move) -> Orders {
     moves.retain(move => move.pair != played.pair)
   }
 
-  Orders { ..self, moves }
+  Orders { ..self, moves, is_due: false }
 }
 
 // The orders that are left once the board has refused this pair's first one.
@@ -28,6 +34,7 @@ pub fn Orders.dropping(self, pair: Size, why: Refusal) -> Orders {
   Orders {
     ..self,
     moves: @moves.filter(move => move.pair != pair),
+    is_due: false,
     dropped: @dropped + lost.map(move => Dropped { move, why }),
   }
 }

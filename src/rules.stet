@@ -9,6 +9,11 @@ fn is_service_turn(game: Game, tx: Tx) -> Bool {
   tx.user_id == "" and game.phase is :playing(turn) and turn.ends <= tx.now
 }
 
+fn is_order_due(game: Game, tx: Tx) -> Bool {
+  :playing(turn) = game.phase else return false
+  tx.user_id == "" and game.orders_of(turn.seat).at_once and game.orders_of(turn.seat).is_due
+}
+
 fn is_fresh_challenge(game: Game) -> Bool {
   game.phase is :invited
     and game.copper != game.tin
@@ -31,8 +36,11 @@ fn is_turn_taken(was: Game, now: Game, tx: Tx) -> Bool {
   player = if turn.seat == :copper { was.copper[..] } else { was.tin[..] }
   played.seat == turn.seat
     and played.at == tx.now
-    and (played.by_service or not played.by_order)
-    and if played.by_service { is_service_turn(was, tx) } else { tx.user_id == player }
+    and if played.by_service {
+      is_service_turn(was, tx) or (played.by_order and is_order_due(was, tx))
+    } else {
+      tx.user_id == player and not played.by_order
+    }
 }
 
 // The board has gained one turn's copper on one of the mover's pairs, just as the move says.

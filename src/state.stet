@@ -19,7 +19,7 @@ data GameIndexes {
   player: store.Index<Text>,
   challenger: store.Index<Text>,
   waiting: store.Index<(Text, Text)>,  // Challenges that have no answer, by challenger and rival.
-  turn_ends: store.Due,
+  due: store.Due,
 }
 
 GameIndexes is store.Indexes<Text, Game> {
@@ -28,7 +28,7 @@ GameIndexes is store.Indexes<Text, Game> {
     @player.add(game.tin)
     @challenger.add(game.tin)
     if game.phase is :invited { @waiting.add_unique((game.tin, game.copper)) }
-    if game.phase is :playing(turn) { @turn_ends.add(turn.ends) }
+    @due.add(game.due_at())
   }
 }
 
@@ -45,13 +45,16 @@ pub State is saved_state.Stored {
     State { games } = after
 
     by_a_player = games.all_changes(before.games, (_, was, now) => match (was, now) {
-      (some(game), _) => game.seat_of(tx.user_id) is not none or is_service_turn(game, tx)
+      (some(game), _) =>
+        game.seat_of(tx.user_id) is not none or is_service_turn(game, tx) or is_order_due(game, tx)
       (none, some(game)) => game.tin == tx.user_id
       (none, none) => true
     })
 
-    kept_by_a_player =
-      tx.keeps_rule("only its players can change a game, until a turn is overdue", by_a_player)
+    kept_by_a_player = tx.keeps_rule(
+      "only its players can change a game, until a turn or an order is due",
+      by_a_player,
+    )
     proved require kept_by_a_player
 
     starts_fresh = games.all_changes(before.games, (_, was, now) => match (was, now) {
@@ -195,13 +198,19 @@ pub fn State.leave_orders(edit self, tx: Tx, id: Str, plan: Plan, at_once: Bool)
 }
 
 // Runs until the server stops.
-pub fn play_overdue_turns() {
-  jobs.when_due(database, state => state.games.times(it => it.turn_ends), play_overdue_turn)
+pub fn play_due_turns() {
+  jobs.when_due(database, state => state.games.times(it => it.due), play_due_turn)
 }
 
-fn play_overdue_turn(edit state: State, edit tx: Tx, id: Str) {
+fn play_due_turn(edit state: State, edit tx: Tx, id: Str) {
   var game = state.games.get(id) else panic("a game that's due is there")
-  if not is_service_turn(game, tx) { return }
-  game.play_overdue_turn(tx.now)
+  if is_service_turn(game, tx) {
+    game.play_overdue_turn(tx.now)
+  } else if is_order_due(game, tx) {
+    game.play_due_order(tx.now)
+  } else {
+    return
+  }
+
   state.games.put(id, game)
 }
