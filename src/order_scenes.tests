@@ -1,6 +1,8 @@
 // Orders, as players meet them on the real server.
 import json { Json }
+import tasks
 import server/scenarios { Reply, TestClient, day, kill, start, wait }
+import server/two_worlds
 import ./main { Duel, challenge_ann, duel_between, log_in, sign_up, with_server }
 import ./referee { Shown, ShownDrop, ShownOrder, ShownOrders, no_orders }
 import ./sketch
@@ -316,5 +318,126 @@ test "a rival's order holds back like any move, and only for that turn" {
     expect duel.seen_by(duel.ann).record() == "C:w F:w!"
     wait(2m)
     expect duel.seen_by(duel.ann).record() == "C:w F:w! B:e! D:n! B:e!"
+  })
+}
+
+// On Bo's turn, Ann leaves orders, replaces them with these, and has a list refused.
+fn plot(duel: Duel, orders: Str) -> Reply {
+  path = "{duel.path}/orders"
+  _ = duel.ann.put(path, orders_body(2, "A:n A:w", at_once: true))
+  left = duel.ann.put(path, orders_body(2, orders, at_once: true))
+  expect left.status() == 200 and duel.ann.put(path, orders_body(2, "D:n")).status() == 422
+  left
+}
+
+// Bo tries all that he can on turn 2, and then moves. His "E:e" wants the point of Ann's "B:s".
+fn snoop(duel: Duel, move: Str) -> List<Reply> {
+  (bo, path) = (duel.bo, duel.path[..])
+  replies: List<Reply> = [
+    bo.get(path),
+    bo.get("{path}/board"),
+    bo.get("/games?limit=1"),
+    bo.post("{path}/preview", move_body(2, "E:e")),
+    bo.post("{path}/orders/preview", orders_body(2, "E:e")),
+    bo.put("{path}/orders", orders_body(2, "E:e")),
+    bo.post("{path}/moves", move_body(2, move)),
+  ]
+
+  expect replies.all(reply => reply.status() == 200)
+  replies
+}
+
+test "a rival can't tell that there are orders, even once they've been held back" {
+  set_time_limit(5m)
+  (orders, move) = each(("B:s", "F:w"), ("C:see B:s", "D:nnn"))
+  two_worlds.run(with_server, worlds => {
+    duel = start_duel()
+    _ = duel.play(duel.ann, "C:w")
+    _ = worlds.secretly(owner: duel.ann, outsiders: [duel.bo], () => plot(duel, orders))
+    _ = snoop(duel, move)
+    wait(1m)
+  })
+}
+
+// The two copies of a game differ in their ids and times, so this leaves those out.
+fn without_id_or_times(body: Str) -> List<Text> {
+  body.split(',')
+    .filter(part => not [`"id":`, `"next":`, `"ends":`, `"at":`].any(name => part.contains(name)))
+    .map(part => copy part)
+}
+
+test "a rival's replies are the same up to the reply to his move, though an order follows it" {
+  with_server(() => {
+    (ann, bo) = (sign_up("ann"), sign_up("bo"))
+    seen = [true, false].map(has_orders => {
+      Random.below.answer_next(1)
+      duel = duel_between(ann, bo, "small")
+      _ = duel.play(ann, "C:w")
+      if has_orders { _ = plot(duel, "B:s") }
+      replies = snoop(duel, "D:nnn")
+      wait(1s)
+      expect duel.seen_by(bo).moves.size == if has_orders { 3 } else { 2 }
+      replies.map(reply => without_id_or_times(reply.body))
+    })
+
+    expect seen[0] == seen[1]
+  })
+}
+
+test "orders that race a move never start from the wrong point" {
+  with_server(() => {
+    duel = start_duel()
+    statuses = simulate(only: [], () => tasks.map_index(3, i => match i {
+      0 => duel.ann.put("{duel.path}/orders", orders_body(1, "A:w A:w B:e")).status()
+      1 => duel.ann.post("{duel.path}/moves", move_body(1, "A:n")).status()
+      else => duel.bo.put("{duel.path}/orders", orders_body(each(1, 2), "D:n")).status()
+    }))
+
+    expect statuses is [200 | 409, 200, 200 | 409]
+    expect duel.seen_by(duel.ann).orders == waiting(if statuses[0] == 200 { "B:e" } else { "" })
+    expect duel.seen_by(duel.bo).orders == waiting(if statuses[2] == 200 { "D:n" } else { "" })
+  })
+}
+
+test "orders that race the deadline are played, or else refused" {
+  with_server(() => {
+    duel = start_duel()
+    ends = duel.seen_by(duel.ann).turn?.ends else panic("it's nobody's turn")
+    wait(ends - Clock.now() - each(0ms, 1ms, 5ms))
+    reply = simulate(only: [], () => duel.ann.put("{duel.path}/orders", orders_body(1, "A:n")))
+    wait(1m)
+    game = duel.seen_by(duel.ann)
+    expect (reply.status(), game.record()) is (200, "A:n!") | (409, "A:www?")
+    expect game.orders == no_orders
+  })
+}
+
+test "whatever fails, orders that are due at once are each played once" {
+  with_server(() => {
+    duel = start_duel()
+    _ = duel.leave(duel.ann, "A:w A:w", at_once: true)
+    _ = duel.leave(duel.bo, "D:n D:n", at_once: true)
+    retrying = duel.ann.with_header("idempotency-key", "k")
+    simulate(() => {
+      _ = retrying.post("{duel.path}/moves", move_body(1, "B:e"))
+      wait(50ms)
+    })
+
+    expect shown(retrying.post("{duel.path}/moves", move_body(1, "B:e"))).record() == "B:e"
+    wait(2m)
+    expect duel.seen_by(duel.ann).record() == "B:e D:n! A:w! D:n! A:w!"
+  })
+}
+
+test "orders that are sent again under their key get the first reply, and aren't left twice" {
+  with_server(() => {
+    duel = start_duel()
+    (retrying, body) = (duel.bo.with_header("idempotency-key", "k"), orders_body(1, "D:n", true))
+    first = retrying.put("{duel.path}/orders", body)
+    _ = duel.play(duel.ann, "A:w")
+    wait(1s)
+    expect first.status() == 200 and retrying.put("{duel.path}/orders", body).body == first.body
+    expect duel.seen_by(duel.bo).record() == "A:w D:n!"
+      and duel.seen_by(duel.bo).orders == no_orders
   })
 }
