@@ -18,6 +18,8 @@ fn is_fresh_challenge(game: Game) -> Bool {
   game.phase is :invited
     and game.copper != game.tin
     and game.history.is_empty()
+    and game.orders_of(:copper) == Orders {}
+    and game.orders_of(:tin) == Orders {}
     and game.board.pairs.all(pair => pair.laid == 1)
 }
 
@@ -87,5 +89,46 @@ fn is_turn_passed(was: Game, now: Game, tx: Tx) -> Bool {
       and (turn.seat != taken.seat or not now.board.has_work_for(taken.seat.rival()))
     :finished => true  // A Game can't be finished unless its board is.
     :invited | :resigned(_) => false
+  }
+}
+
+// A move by order was the next for its pair, and the service advances only once none is left.
+fn is_as_ordered(was: Game, now: Game, played: Played) -> Bool {
+  if played.by_order {
+    moves_on(was.orders_of(played.seat), played.move.pair).first() == played.move
+  } else {
+    not played.by_service or now.orders_of(played.seat).moves.is_empty()
+  }
+}
+
+// Unless their player leaves new ones, orders change only with that player's move. A pair then
+// loses all of its orders, or just the one that was played, so the rest start where they did.
+fn are_orders_kept(was: Game, now: Game, seat: Seat, tx: Tx) -> Bool {
+  (had, has) = (was.orders_of(seat), now.orders_of(seat))
+  if now.is_over() { return has == Orders {} }
+  if not has_new_moves(was, now) and tx.user_id == was.player(seat) { return true }
+  if has.at_once != had.at_once { return false }
+  if now.history.get(was.history.size) is some(played) and played.seat == seat {
+    has.moves.all(order => {
+      left = moves_on(has, order.pair)
+      moves_on(had, order.pair)
+        == if order.pair == played.move.pair { [played.move] + left } else { left }
+    })
+  } else {
+    has.moves == had.moves and has.dropped == had.dropped
+  }
+}
+
+fn moves_on(orders: Orders, pair: Size) -> List<Move> {
+  orders.moves.filter(move => move.pair == pair)
+}
+
+// An order falls due only as a move brings its player's turn, and not if a rival's rerouted them.
+fn is_fairly_due(was: Game, now: Game) -> Bool {
+  :playing(turn) = now.phase else return true
+  if not now.orders_of(turn.seat).is_due { return true }
+  played = now.history.get(was.history.size) else return was.orders_of(turn.seat).is_due
+  played.seat == turn.seat or every i, pair in was.board.pairs {
+    pair.owner != turn.seat or (i < now.board.pairs.size and now.board.pairs[i].route == pair.route)
   }
 }

@@ -9,7 +9,7 @@ import server/store
 import ./board { Board, Move }
 import ./game { Game, OutOfTurn, Played }
 import ./grid { Step }
-import ./orders { Plan }
+import ./orders { Orders, Plan }
 import ./pair { Pair, Seat }
 import ./score
 
@@ -112,6 +112,37 @@ pub State is saved_state.Stored {
 
     kept_as_played = tx.keeps_rule("a board changes only by the move that's recorded", as_played)
     proved require kept_as_played
+
+    as_ordered = games.all_changes(before.games, (_, was, now) => match (was, now) {
+      (some(game), some(next)) if has_new_moves(game, next) =>
+        is_as_ordered(game, next, next.history[game.history.size])
+      else => true
+    })
+
+    kept_as_ordered = tx.keeps_rule(
+      "the service plays a pair's next order, or advances if none is left",
+      as_ordered,
+    )
+    proved require kept_as_ordered
+
+    own_orders = games.all_changes(before.games, (_, was, now) => match (was, now) {
+      (some(game), some(next)) =>
+        are_orders_kept(game, next, :copper, tx) and are_orders_kept(game, next, :tin, tx)
+      else => true
+    })
+
+    kept_own_orders =
+      tx.keeps_rule("orders come from their player, and keep their starting points", own_orders)
+    proved require kept_own_orders
+
+    fairly_due = games.all_changes(before.games, (_, was, now) => match (was, now) {
+      (some(game), some(next)) => is_fairly_due(game, next)
+      else => true
+    })
+
+    kept_fairly_due =
+      tx.keeps_rule("an order falls due only with a new turn, and no rerouting", fairly_due)
+    proved require kept_fairly_due
 
     stays_over = games.all_old_rows(before.games, game => not game.is_over())
     kept_stays_over = tx.keeps_rule("a game that's over never changes", stays_over)

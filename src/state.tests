@@ -1,6 +1,7 @@
 // These tests break each rule in `State.rules` on purpose, since the routes never do.
 import ./deal
 import ./game { Phase, Turn, forged }
+import ./orders { Dropped }
 import ./sketch { board_with, routed, steps, top }
 
 // Returns whether the rules let `user_id` replace the game `was` with `now`.
@@ -244,4 +245,90 @@ test "a member can start 2,000 games, and can still be challenged after that" {
   expect state.challenge(edit bo, "ann", board) fails error.Error { status: 409, .. }
   var ann = saved_state.fake_tx("ann", Moment.epoch() + 1s)  // Ids come from the time.
   expect state.challenge(edit ann, "bo", board).seat == :tin
+}
+
+fn ordering(moves: [Move], at_once: Bool = false, is_due: Bool = false) -> Orders {
+  Orders { moves: copy moves, at_once, is_due }
+}
+
+fn with_orders(game: Game, ann: Orders, bo: Orders = Orders {}) -> Game {
+  forged(game, it => {
+    it.copper_orders = ann
+    it.tin_orders = bo
+  })
+}
+
+// `two_lanes` after this move on Ann's pair, which is recorded as `by` "hand", "order" or
+// "advance".
+fn after_step(letters: Str, by: Str, elapsed: Duration = 24h) -> Game {
+  var game = two_lanes()
+  game.play(:copper, 1, on_pair(0, letters), Moment.epoch() + elapsed)
+  forged(game, it => {
+    it.history[0].by_service = by != "hand"
+    it.history[0].by_order = by == "order"
+  })
+}
+
+test "only its player leaves orders, or asks for them at once, and a challenge has none" {
+  (user_id, east) = (each("ann", "bo", ""), [on_pair(0, "e")])
+  (game, left) = (two_lanes(), with_orders(two_lanes(), ordering(east)))
+  changed = each(
+    game,
+    with_orders(game, ordering(east[..] + east)),
+    with_orders(game, ordering(east, at_once: true)),
+    with_orders(game, Orders {
+      moves: east,
+      dropped: [Dropped { move: east[0], why: :off_the_board }],
+    }),
+  )
+
+  expect is_allowed(user_id, left, changed, 24h) == (user_id == "ann")
+  expect is_allowed(user_id, game, with_orders(game, Orders {}, ordering(east)), 24h)
+    == (user_id == "bo")
+  expect not is_allowed("bo", none, with_orders(invited(), ordering(east)))
+  expect not is_allowed("ann", left, in_phase(left, :resigned(:copper)))
+}
+
+test "the service plays only a pair's next order, which may reroute, and advances only with none left" {
+  (south, east) = (on_pair(0, "s"), on_pair(0, "e"))
+  game = with_orders(two_lanes(), ordering([south, east]))
+  expect is_allowed("", game, with_orders(after_step("s", "order"), ordering([east])), 24h)
+  expect not is_allowed("", each(game, two_lanes()), after_step(each("e", "n"), "order"), 24h)
+
+  once = with_orders(two_lanes(), ordering([east, east]))
+  expect is_allowed("", once, after_step("e", "advance"), 24h)
+  expect not is_allowed("", once, with_orders(after_step("e", "advance"), ordering([east])), 24h)
+}
+
+test "a move leaves no order that would start from another point, and none of the rival's is lost" {
+  (user_id, by) = each(("ann", "hand"), ("", "order"))
+  (south, east, bo) = (on_pair(0, "s"), on_pair(0, "e"), ordering([on_pair(1, "e")]))
+  (game, next) = (with_orders(two_lanes(), ordering([east, south, east]), bo), after_step("e", by))
+  expect is_allowed(user_id, game, with_orders(next, ordering([south, east]), bo), 24h)
+  expect not is_allowed(user_id, game, with_orders(next, ordering([south, east])), 24h)
+  wrong = each(ordering([east, south, east]), ordering([east]), ordering([east, south]))
+  expect not is_allowed(user_id, game, with_orders(next, wrong, bo), 24h)
+}
+
+test "before the deadline, the service plays only an order that's due at once" {
+  (at_once, is_due) = each((false, false), (true, false), (true, true))
+  game = with_orders(two_lanes(), ordering([on_pair(0, "e")], at_once, is_due))
+  by = each("order", "advance")
+  next = with_orders(after_step("e", by, 1s), ordering([], at_once))
+  expect is_allowed("", game, next, 1s) == (is_due and by == "order")
+}
+
+test "an order falls due only with a new turn, and not if the rival's move rerouted its player" {
+  (waiting, due) = (ordering([on_pair(1, "d")], true), ordering([on_pair(1, "d")], true, true))
+  game = with_orders(two_lanes(), Orders {}, waiting)
+  expect is_allowed("ann", game, with_orders(after_step("e", "hand"), Orders {}, due), 24h)
+  across = after_step("sss", "hand")
+  expect is_allowed("ann", game, with_orders(across, Orders {}, waiting), 24h)
+  expect not is_allowed("ann", game, with_orders(across, Orders {}, due), 24h)
+  expect not is_allowed(
+    each("ann", "bo", ""),
+    with_orders(across, Orders {}, waiting),
+    with_orders(across, Orders {}, due),
+    48h,
+  )
 }
