@@ -30,8 +30,9 @@ pub fn Board.has_work_for(self, seat: Seat) -> Bool {
 
 // Whether each of this player's pairs has the route that it had on the board `was`.
 pub fn Board.has_routes_of(self, was: Board, seat: Seat) -> Bool {
-  @pairs.size == was.pairs.size
-    and every i, pair in was.pairs { pair.owner != seat or @pairs[i].route == pair.route }
+  @pairs.size == was.pairs.size and every i in 0..was.pairs.size {
+    was.pairs[i].owner != seat or @pairs[i].route == was.pairs[i].route
+  }
 }
 
 pub fn Board.is_finished(self) -> Bool { @pairs.all(pair => pair.is_finished()) }

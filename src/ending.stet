@@ -33,6 +33,21 @@ pub fn a_move_uses_a_turn(edit game: Game, seat: Seat, number: Int, move: Move, 
   proof copper_uses_turns(was, game.board, move)
 }
 
+// An order that's played at once uses a turn too, and one that's held back changes no board.
+pub fn an_order_uses_a_turn(edit game: Game, now: Moment) {
+  claim if game.history.size > (old game.history).size {
+    0 <= turns_left(game.board) < turns_left(old game.board)
+  } else {
+    game.board == old game.board
+  }
+
+  spec was = game
+  game.play_due_order(now)
+  proof if game.history.size > was.history.size {
+    copper_uses_turns(was.board, game.board, game.history[game.history.size - 1].move)
+  }
+}
+
 // If both players walk away, the service finishes the board, at one turn a day.
 pub fn an_abandoned_game_ends(edit game: Game) {
   claim if (old game.phase) is :playing(_) { game.phase is :finished }

@@ -111,6 +111,11 @@ pub fn Game.plan(self, seat: Seat, turn_number: Int, wanted: [Move?]) -> Plan {
 
 // The plan still fits the board if it's for this turn, since only a move changes a board.
 pub fn Game.leave_orders(edit self, seat: Seat, plan: Plan, at_once: Bool) {
+  claim succeeds == (@phase is :playing(_) and plan.turn_number == @history.size + 1)
+  claim @differs_only_in_orders(old self, seat)
+  claim @orders_of(seat)
+    == if succeeds { Orders { moves: plan.moves, at_once } } else { (old self).orders_of(seat) }
+
   @check_turn_number(plan.turn_number)
   @set_orders(seat, Orders { moves: plan.moves, at_once })
 }
@@ -145,14 +150,30 @@ pub fn Game.play_overdue_turn(edit self, now: Moment) {
       and played.at == now
       and played.by_service
       and @follows(old self, played)
-      and (played.by_order or @is_advanced(old self, played))
+      and if played.by_order {
+        (old self).orders_of(turn.seat).has_next(played.move)
+      } else {
+        @is_advanced(old self, played) and @orders_of(turn.seat).moves.is_empty()
+      }
   } else {
     self == old self
+  }
+
+  // An order along a held route can't be refused, so if it's the first, it's played.
+  claim if (old @phase) is :playing(turn)
+      and turn.ends <= now
+      and (old self).orders_of(turn.seat).moves.first() is some(first)
+      and (old @board).may_lay(turn.seat, first)
+      and (old @board).pairs[first.pair].holds(first.steps) {
+    @history.last() is some(played) and played.by_order and played.move == first
   }
 
   :playing(turn) = @phase else return
   if now < turn.ends { return }
   while not @orders_of(turn.seat).moves.is_empty() {
+    invariant @differs_only_in_orders(old self, turn.seat)
+    invariant @orders_of(turn.seat).has_whole_pairs_of((old self).orders_of(turn.seat))
+
     move = copy @orders_of(turn.seat).moves[0]
     @play_order(turn.seat, move, now) catch why {
       @set_orders(turn.seat, @orders_of(turn.seat).dropping(move.pair, why))
@@ -168,6 +189,23 @@ pub fn Game.play_overdue_turn(edit self, now: Moment) {
 // Plays the order that a new turn has made due. If the board refuses it, nothing is dropped, and
 // the player has the rest of their day.
 pub fn Game.play_due_order(edit self, now: Moment) {
+  claim if (old @phase) is :playing(turn) and (old self).orders_of(turn.seat).is_due {
+    had = (old self).orders_of(turn.seat)
+    order = Played {
+      seat: turn.seat,
+      move: had.moves[0],
+      at: now,
+      by_service: true,
+      by_order: true,
+    }
+
+    @follows(old self, order)
+      or (@differs_only_in_orders(old self, turn.seat)
+        and @orders_of(turn.seat) == Orders { ..had, is_due: false })
+  } else {
+    self == old self
+  }
+
   :playing(turn) = @phase else return
   orders = copy @orders_of(turn.seat)
   if not orders.is_due { return }
@@ -184,6 +222,12 @@ pub fn Game.due_at(self) -> Moment? {
 }
 
 fn Game.play_order(edit self, seat: Seat, move: Move, now: Moment) {
+  claim if succeeds {
+    @follows(old self, Played { seat, move, at: now, by_service: true, by_order: true })
+  } else {
+    self == old self
+  }
+
   @record(@board.after(seat, move), Played {
     seat,
     move,
@@ -195,6 +239,11 @@ fn Game.play_order(edit self, seat: Seat, move: Move, now: Moment) {
 
 fn Game.advance_for(edit self, seat: Seat, now: Moment) {
   proved require @board.has_work_for(seat)
+  claim @history.last() is some(played)
+    and played == Played { seat, move: played.move, at: now, by_service: true }
+    and @follows(old self, played)
+    and @is_advanced(old self, played)
+  claim if (old self).orders_of(seat).moves.is_empty() { @orders_of(seat).moves.is_empty() }
   claim never panics
 
   pair = @board.pairs.find_where(pair => pair.owner == seat and not pair.is_finished())
@@ -221,6 +270,23 @@ spec fn Game.follows(self, was: Game, played: Played) -> Bool {
     and @board.is_result_of(was.board, played.move)
     and @history == was.history + [played]
     and @has_passed_turn(played)
+    and @has_passed_orders(was, played.seat)
+    and (@is_over() or @orders_of(played.seat).is_rest_of(was.orders_of(played.seat), played.move))
+}
+
+// The rival keeps their orders. The next player's first is due if they asked for `at_once`, unless
+// the rival's move has rerouted them. A game that's over has no orders.
+spec fn Game.has_passed_orders(self, was: Game, mover: Seat) -> Bool {
+  :playing(turn) = @phase else return @copper_orders == Orders {} and @tin_orders == Orders {}
+  (had, has) = (was.orders_of(mover.rival()), @orders_of(mover.rival()))
+  next = @orders_of(turn.seat)
+  has.moves == had.moves
+    and has.at_once == had.at_once
+    and has.dropped == had.dropped
+    and next.is_due
+      == (next.at_once
+        and next.moves.size > 0
+        and (turn.seat == mover or @board.has_routes_of(was.board, turn.seat)))
 }
 
 // The mover goes again only if nobody else has a pair to finish.
@@ -239,6 +305,13 @@ spec fn Game.is_turn_of(self, seat: Seat, from: Moment) -> Bool {
 
 spec fn Game.differs_only_in_phase(self, was: Game) -> Bool {
   @copper == was.copper and @tin == was.tin and @board == was.board and @history == was.history
+}
+
+// All is as it was, apart from this player's orders.
+pub spec fn Game.differs_only_in_orders(self, was: Game, seat: Seat) -> Bool {
+  @differs_only_in_phase(was)
+    and @phase == was.phase
+    and @orders_of(seat.rival()) == was.orders_of(seat.rival())
 }
 
 spec fn is_work_for(pair: Pair, seat: Seat) -> Bool {
@@ -269,21 +342,29 @@ fn Game.forget_orders(edit self) {
 
 // Players alternate, and once one has finished all their pairs, the other takes every turn.
 fn Game.record(edit self, take board: Board, take played: Played) {
+  spec mover = (old played).seat
+  spec move = (old played).move
+  claim @copper == old @copper and @tin == old @tin
+  claim @board == old board and @history == old @history + [old played]
+  claim @has_passed_turn(old played) and @has_passed_orders(old self, mover)
+  claim @is_over() or @orders_of(mover).is_rest_of((old self).orders_of(mover), move)
+  claim if (old self).orders_of(mover).moves.is_empty() { @orders_of(mover).moves.is_empty() }
+
   rival = played.seat.rival()
   seat = if board.has_work_for(rival) { rival } else { played.seat }
+  @set_orders(played.seat, @orders_of(played.seat).after(played.move))
+
+  // A player whom the rival has just rerouted gets their day to think again.
+  is_rerouted = seat == rival and not board.has_routes_of(@board, seat)
+  next = @orders_of(seat)
+  is_due = next.at_once and not next.moves.is_empty() and not is_rerouted
+  @set_orders(seat, Orders { ..next, is_due })
+
   @phase = if board.is_finished() {
     :finished
   } else {
     :playing(Turn { seat, ends: played.at + turn_time })
   }
-
-  @set_orders(played.seat, @orders_of(played.seat).after(played.move))
-
-  // A player whom the rival has just rerouted gets their day to think again.
-  is_rerouted = seat != played.seat and not board.has_routes_of(@board, seat)
-  next = @orders_of(seat)
-  is_due = next.at_once and not next.moves.is_empty() and not is_rerouted
-  @set_orders(seat, Orders { ..next, is_due })
 
   @board = board
   @history.push(played)

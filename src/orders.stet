@@ -15,14 +15,51 @@ pub data Orders {
   dropped: List<Dropped> = [],
 } where not is_due or (at_once and moves.size > 0)
 
+pub spec fn Orders.on(self, pair: Size) -> [Move] { @moves.filter(move => move.pair == pair) }
+
+// This is the first order for its pair.
+pub spec fn Orders.has_next(self, move: Move) -> Bool {
+  @on(move.pair).size > 0 and @on(move.pair)[0] == move
+}
+
+// Each pair has all the orders that it had, or none.
+pub spec fn Orders.has_whole_pairs_of(self, was: Orders) -> Bool {
+  @at_once == was.at_once and every pair: Size { @on(pair).size == 0 or @on(pair) == was.on(pair) }
+}
+
+// The same, once `played` has been laid. So whatever is left starts where it was meant to.
+pub spec fn Orders.is_rest_of(self, was: Orders, played: Move) -> Bool {
+  @at_once == was.at_once and every pair: Size {
+    @on(pair).size == 0
+      or if pair == played.pair {
+        was.has_next(played) and @on(pair) == was.on(pair)[1..]
+      } else {
+        @on(pair) == was.on(pair)
+      }
+  }
+}
+
 // The orders that are left once their player has made this move, by hand or by order. If it isn't
 // its pair's first order, the pair's others would start from the wrong point, so they all go.
 pub fn Orders.after(self, played: Move) -> Orders {
+  claim every pair: Size {
+    if pair != played.pair {
+      result.on(pair) == @on(pair)
+    } else if @has_next(played) {
+      result.on(pair) == @on(pair)[1..]
+    } else {
+      result.on(pair).size == 0
+    }
+  }
+
+  claim result.at_once == @at_once and result.dropped == @dropped and not result.is_due
+  claim result.moves.size <= @moves.size
+
   var moves = copy @moves
   if moves.find_where(move => move.pair == played.pair) is some(first) and moves[first] == played {
     _ = moves.remove(first)
   } else {
-    moves.retain(move => move.pair != played.pair)
+    moves = @moves_without(played.pair)
   }
 
   Orders { ..self, moves, is_due: false }
@@ -30,13 +67,35 @@ pub fn Orders.after(self, played: Move) -> Orders {
 
 // The orders that are left once the board has refused this pair's first one.
 pub fn Orders.dropping(self, pair: Size, why: Refusal) -> Orders {
+  claim result.on(pair).size == 0
+  claim every other: Size { other == pair or result.on(other) == @on(other) }
+  claim result.at_once == @at_once and not result.is_due
+
   lost = @moves.filter(move => move.pair == pair)
   Orders {
     ..self,
-    moves: @moves.filter(move => move.pair != pair),
+    moves: @moves_without(pair),
     is_due: false,
     dropped: @dropped + lost.map(move => Dropped { move, why }),
   }
+}
+
+fn Orders.moves_without(self, pair: Size) -> List<Move> {
+  claim result.size <= @moves.size
+  claim every other: Size {
+    result.filter(move => move.pair == other) == if other == pair { [] } else { @on(other) }
+  } by {
+    filters_are_apart(@moves, pair, other)
+  }
+
+  @moves.filter(move => move.pair != pair)
+}
+
+proof fn filters_are_apart(moves: [Move], gone: Size, other: Size) {
+  claim moves.filter(move => move.pair != gone).filter(move => move.pair == other)
+    == if other == gone { [] } else { moves.filter(move => move.pair == other) }
+
+  if moves.size > 0 { filters_are_apart(moves[..moves.size - 1], gone, other) }
 }
 
 // Orders that have been tried on one turn's board, and the board that they would leave.
@@ -51,6 +110,11 @@ pub type BadOrders = too_many | refused(position: Size, why: Refusal)
 
 // Tries the orders in sequence, as if the rival never moved. One that names no pair is none.
 pub fn Plan.new(turn_number: Int, take board: Board, seat: Seat, wanted: [Move?]) -> Plan {
+  claim (fails BadOrders.too_many) == (wanted.size > 50)
+  claim if succeeds {
+    result.turn_number == turn_number and result.moves.map(move => some(move)) == wanted
+  }
+
   if wanted.size > max_orders { fail BadOrders.too_many }
   var moves = List<Move>()
   for position, order in wanted {

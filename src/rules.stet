@@ -109,17 +109,23 @@ fn are_orders_kept(was: Game, now: Game, seat: Seat, tx: Tx) -> Bool {
   if not has_new_moves(was, now) and tx.user_id == was.player(seat) { return true }
   if has.at_once != had.at_once { return false }
   if now.history.get(was.history.size) is some(played) and played.seat == seat {
-    has.moves.all(order => {
-      left = moves_on(has, order.pair)
-      moves_on(had, order.pair)
-        == if order.pair == played.move.pair { [played.move] + left } else { left }
-    })
+    has.moves.all(order => is_still_in_step(had, has, order.pair, played.move))
   } else {
     has.moves == had.moves and has.dropped == had.dropped
   }
 }
 
+fn is_still_in_step(had: Orders, has: Orders, pair: Size, played: Move) -> Bool {
+  claim if has.is_rest_of(had, played) and has.moves.any(move => move.pair == pair) { result }
+
+  (before, left) = (moves_on(had, pair), moves_on(has, pair))
+  if pair != played.pair { return before == left }
+  before.size > 0 and before[0] == played and before[1..] == left
+}
+
 fn moves_on(orders: Orders, pair: Size) -> List<Move> {
+  claim result == orders.on(pair)
+
   orders.moves.filter(move => move.pair == pair)
 }
 
