@@ -12,6 +12,7 @@ import server/saved_state
 import ./accounts
 import ./ending
 import ./routes
+import ./secrecy
 import ./state { database }
 
 fn add_routes(edit router: http.Router<Text>) {
