@@ -1,6 +1,7 @@
 // Plays whole games on the largest board against the built server, several at once, with players
 // who try wild moves. Then it kills the server, and checks that the games are really on the disk.
-// First it times large challenges, since finding a level board takes longest there.
+// First it times large challenges, since finding a level board takes longest there, and
+// the longest lists of orders, which are played at once.
 import exec
 import json { Json }
 import random
@@ -12,8 +13,11 @@ data Login is Json { name: Text, password: Text }
 data Joined is Json { token: Text }
 data Turn is Json { number: Int, seat: Text }
 data Pair is Json { name: Text, owner: Text, advance: List<Text>? }
-data Game is Json { id: Text, status: Text, turn: Turn?, pairs: List<Pair> }
+data Played { at: Moment, by_order: Bool }
+data Game is Json { id: Text, status: Text, turn: Turn?, pairs: List<Pair>, moves: List<Played> }
 data Move is Json { turn: Int, pair: Text, steps: List<Text> }
+data Order { pair: Text, steps: List<Text> }
+data Orders is Json { turn: Int, at_once: Bool, moves: List<Order> }
 
 const directions: List<Text> = ["north", "east", "south", "west"]
 
@@ -79,9 +83,62 @@ fn time_large_challenges() {
   }
 }
 
+// Returns none if the orders are refused.
+fn preview(player: web.Client, id: Str, moves: [Order]) -> Game? {
+  body = json.encode(Orders { turn: 1, at_once: true, moves: copy moves })
+  request = web.Request { method: "POST", body: :json(body) }
+  :response(reply) =
+    player.send("/games/{id}/orders/preview", request) else panic("orders got no reply")
+  if reply.status == 422 { return none }
+  if reply.status != 200 { panic("orders got {reply.status}") }
+  reply.parse_json<Game>()
+}
+
+// Leaves 50 orders of one step each. Wild ones need a search each, and the others never clash.
+fn leave_orders(player: web.Client, game: Game, seat: Str, is_wild: Bool) -> List<Order> {
+  var moves = List<Order>(), pairs = copy game.pairs, rng = random.new(1)
+  while moves.size < 50 {
+    pair =
+      rng.choice(pairs.filter(pair => pair.owner == seat and pair.advance is not none)) else break
+    held = pair.advance else panic("the pair is unfinished")
+    step = if is_wild and rng.chance(0.8) { directions[rng.below(4)] } else { held[0] }
+    longer = moves + [Order { pair: pair.name, steps: [step] }]
+    pairs = preview(player, game.id, longer)?.pairs else continue
+    moves = longer
+  }
+
+  body = json.encode(Orders { turn: 1, at_once: true, moves })
+  _ = player.request("/games/{game.id}/orders", web.Request { method: "PUT", body: :json(body) })
+  moves
+}
+
+fn time_orders() {
+  (copper, tin) = (sign_up("hasty"), sign_up("hastier"))
+  id = tin.post_json<Game>("/games", `{"rival":"hasty","size":"large"}`).id
+  var game = copper.post_json<Game>("/games/{id}/accept", "\{}")
+  _ = leave_orders(copper, game, "copper", is_wild: true)
+  coppers = leave_orders(copper, game, "copper", is_wild: false)
+  tins = leave_orders(tin, game, "tin", is_wild: false)
+
+  game = try_move(copper, id, Move { turn: 1, pair: coppers[0].pair, steps: coppers[0].steps })
+    else panic("an advance was refused")
+  while game.moves.size < 2 * min(coppers.size, tins.size) {
+    played = game.moves.size
+    _ = tasks.sleep(1s)
+    game = copper.get_json<Game>("/games/{id}")
+    if game.moves.size == played { panic("no order was played for a second") }
+  }
+
+  for i in 1..game.moves.size {
+    if not game.moves[i].by_order { panic("a move wasn't by order") }
+    if game.moves[i].at - game.moves[i - 1].at > 1s { panic("an order took over a second") }
+  }
+}
+
 fn main() {
   var server = start()
   time_large_challenges()
+  time_orders()
   duels = tasks.map_index(4, play_duel)
 
   _ = exec.stop(server, :kill, 0s)
