@@ -61,6 +61,8 @@ pub fn an_abandoned_game_ends(edit game: Game) {
     :playing(turn) = game.phase else return
     spec was = game.board
     game.play_overdue_turn(turn.ends)
+
+    // An order lays copper just as an advance does, so either one brings the end nearer.
     proof copper_uses_turns(was, game.board, game.history[game.history.size - 1].move)
   }
 }
