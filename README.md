@@ -15,7 +15,7 @@ may lengthen your rival's routes, but you have to leave them possible.
 - Tracks can't share a point on the same side, and a hole takes up both sides.
 - The service holds a route for every unfinished pair. If you leave yours, it tries to reroute them
   all, and refuses the move if it finds no way. You can always advance along your held route, and if
-  you don't move within 24 hours, the service does that for you.
+  you don't move within 24 hours, the service does that for you, or plays your next **order**.
 - The game ends when every pair is joined. A pair scores 50, less 1 for each step of track and 3 for
   each hole. Two of your pairs are **twins**, and earn 8 more if their tracks are equally long. The
   higher score wins. Until then, scores are what the held routes would give.
@@ -36,7 +36,8 @@ Here A is finished, and B has passed under it and has four steps to go:
 
 ## Running it
 The service is meant for a lab's own members. Few requests are rationed, so one member can use up
-much of its memory. Repeated challenges under idempotency keys can fill half of it for a day.
+much of its memory. Repeated challenges or orders under idempotency keys can fill half of it for a
+day.
 
 `stet build` writes tmp/main. It listens on `HOST` and `PORT` (127.0.0.1:8080), and keeps its data
 in the folder `DATA` (data). While it runs:
@@ -59,17 +60,42 @@ curl -s --oauth2-bearer $bo $url/games/$id/board
 | `POST /join`, `/login`, `/logout` | The first two take a `name` and a `password`, and return a `token` |
 | `POST /games` | Challenges `rival` to a board of some `size`, by default `medium` |
 | `GET /games` | Lists your games, newest first. Pass `limit`, and a page's `next` as `from` |
-| `GET /games/:id` | The turn, scores and moves, and each pair's `laid` copper, `held` route and `advance` |
+| `GET /games/:id` | The turn, scores, moves and your `orders`, and each pair's `laid` copper, `held` route and `advance` |
 | `GET /games/:id/board` | Draws the board as text |
 | `POST /games/:id/accept` | Accepts a challenge |
 | `DELETE /games/:id` | Declines or withdraws a challenge |
 | `POST /games/:id/moves` | Plays `steps` on `pair`. `turn` is the current turn's number |
 | `POST /games/:id/preview` | Takes the same, and shows the result without playing it |
+| `PUT /games/:id/orders` | Replaces your orders with `moves`. It takes `turn` too, and `at_once` |
+| `POST /games/:id/orders/preview` | Takes the same, and shows the pairs and scores that they'd leave |
 | `POST /games/:id/resign` | Gives the game to your rival |
 
 To advance along a held route, send that pair's `advance` as `steps`. A refusal has an `error` code
 and a `message`. It's 409 for something out of turn, and 422 for a move that the board refuses, such
 as `touches_copper` or `no_way_to_finish`. A write can be retried under an `idempotency-key` header.
+
+### Orders
+On either player's turn, you can leave up to 50 secret moves for the service to play for you:
+
+```sh
+curl -s --oauth2-bearer $bo -X PUT $url/games/$id/orders \
+  --json '{"turn": 2, "at_once": false, "moves": [{"pair": "D", "steps": ["drill"]}]}' | field orders
+```
+
+- They're tried in sequence, as if your rival never moved. The first that fails gets that move's 422,
+  with a `field` such as `moves[2]`, and more than 50 get `too_many_orders`. Your earlier orders then
+  stay. An empty list cancels them. Orders reserve nothing, so your rival may still get in the way.
+- When your turn is overdue, the service plays the first. If the board refuses it, all of that pair's
+  orders are dropped, and the next is tried. With none left, it advances for you.
+- With `at_once`, it plays the first within a second of each new turn. You still get your 24 hours if
+  the board refuses that order, if your rival's move changed any of your held routes, or if the turn
+  had begun before you left the orders.
+- A move by hand uses up its pair's first order if it's the same, and otherwise cancels that pair's.
+- A game's `orders` are your own: `at_once`, the `moves` that are waiting, and those that were
+  `dropped`, each with its `error`. A played order has `by_service` and `by_order` true.
+
+A version from before orders won't start on data that this one has saved games in, so take a backup
+before you upgrade.
 
 ## What's proved
 The proofs take the server library's word for storing rows and for who is signed in.
@@ -96,26 +122,47 @@ The proofs take the server library's word for storing rows and for who is signed
   under way, and then loses. A finished game has no unfinished pair, and the higher score wins it.
 - A move is played only on its player's turn and under that turn's number, and a refused one changes
   nothing. The history keeps its earlier moves, and gains this one with its seat, its time and
-  whether the service played it.
+  whether the service played it, and by order.
 - The rival moves next, unless they have nothing left to lay. The player to move has an unfinished
   pair, and 24 hours from the last move. Once those have passed, and not before, a call of the
-  service's turn advances their first unfinished pair. That the server makes the call is only tested.
+  overdue turn plays one of their orders, or with none left advances their first unfinished pair.
+  That the server makes the call is only tested.
 - Every game ends. Each move uses up a point of the board, so there are at most 128, 288 or 512 of
-  them, and if both players walk away, the service's turns finish the board.
+  them, and if both players walk away, the service's turns finish the board. An advance can't panic.
+  An order may need the router, so it's only tested that trying one doesn't.
+
+**Orders** (src/orders.stet, src/game.stet, src/secrecy.stet)
+- Leaving orders changes nothing but that player's orders.
+- A move uses up its pair's first order if it's the same, and otherwise cancels that pair's orders.
+  The other pairs keep theirs.
+- On an overdue turn, a first order that follows its held route is played. That any other is dropped
+  only if the board refuses it, and what `dropped` then lists, is only tested.
+- After a move, the next player's first order is due just if they asked for `at_once` and the rival's
+  move didn't reroute them. The service then plays it, or leaves all their orders waiting. That it
+  holds back only for a refusal, and acts within a second, is only tested.
+- Two games that differ only in your rival's orders are shown to you alike. Your moves, orders and
+  resignation get the same answers in both, and leave games that still differ only in those. That
+  each route sends no more than this is only tested. Nothing covers how long a reply takes.
 
 **Every route and job** (`State.rules` in src/state.stet, and src/rules.stet). These are also checked
 at each change, so a change that broke one would save nothing.
-- Only a game's players change it, or the service once a turn is overdue. A game that's over never
-  changes.
+- Only a game's players change it, or the service once a turn is overdue or an order is due at once.
+  A game that's over never changes.
 - A game begins as its challenger's challenge to someone else, on a bare and level board. Only a
   challenge can be removed. A game's players and its earlier moves never change.
 - Only the challenged member accepts, and nobody resigns for another. Otherwise a turn and its
   deadline change only with a move, which gives the next player 24 hours.
 - Moves are played one at a time, in turn, and are recorded truly. A board changes only by the move
-  that's recorded, on the mover's own pair, and the service's moves change nobody's route.
+  that's recorded, on the mover's own pair, and the service's advances change nobody's route.
+- Only a player leaves their own orders, or asks for `at_once`. The service plays only the next order
+  for a pair, and advances only once none is left. Before the deadline it plays only an order, for a
+  player who asked for `at_once`, on a turn that began after they asked.
+- Each order is played once at most, and from the point where it was left to start: when a pair's
+  copper grows, it loses the order that was played, or all of its orders.
 
-These rules don't see a request, so it's only tested that a route plays the move that was sent, and
-that a challenge goes to the member who was named.
+These rules don't see a request, so it's only tested that a route plays the move or leaves the orders
+that were sent, that orders are tried before they're left, and that a challenge goes to the member
+who was named.
 
 **Strangers** (src/privacy.stet, src/state.stet)
 - Looking up a game finds it for its two players. For anyone else the answer is the same, whatever
@@ -137,11 +184,17 @@ that a challenge goes to the member who was named.
   left in place, on 200 of each size. Players who only advance, or never move, draw.
 - That a large challenge is answered within a second (test/run.stet). On four cores it took 22 ms on
   average, and at most 185 ms in 3,000.
-- That games saved before boards were level still open and play on (src/before_level).
+- That orders go as a plain model says in random games (src/order_model.tests), and that the same
+  moves by hand, in a game with no orders, leave the same boards.
+- That orders are quick (test/run.stet). On large boards, leaving 50 took at most 43 ms, and with 40
+  games playing at once, an order followed the last move within 16 ms.
+- That games saved before boards were level, and before orders, still open and play on
+  (src/before_level).
 - That the JSON and the drawing match the board. A referee that shares no code with the server
   (src/referee.tests) works out each pad, length, score, turn and refusal from the replies alone.
 - That both players are dealt the same job, the limits on challenges, and that a list has all of a
   member's games.
-- That a stranger is sent the same bytes by every route, with and without someone else's game.
+- That a stranger is sent the same bytes by every route, with and without someone else's game,
+  and so is a rival, with and without your orders.
 - Crashes, retries, and requests that race each other or the deadline. test/run.stet also plays large
   games against the built server.
