@@ -133,7 +133,7 @@ The proofs take the server library's word for storing rows and for who is signed
 
 **Orders** (src/orders.stet, src/game.stet, src/secrecy.stet)
 - Leaving orders changes nothing but that player's orders.
-- A move uses up its pair's first order if it's the same, and otherwise cancels that pair's orders.
+- A move by hand uses up its pair's first order if it's the same, and otherwise cancels that pair's orders.
   The other pairs keep theirs.
 - On an overdue turn, a first order that follows its held route is played. That any other is dropped
   only if the board refuses it, and what `dropped` then lists, is only tested.

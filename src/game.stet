@@ -128,6 +128,10 @@ pub fn Game.play(edit self, seat: Seat, turn_number: Int, move: Move, now: Momen
     is_their_turn and @follows(old self, Played { seat, move, at: now, by_service: false })
   }
 
+  claim if succeeds and not @is_over() {
+    @orders_of(seat).is_left_by(move, (old self).orders_of(seat))
+  }
+
   claim if fails { self == old self }
   claim if is_their_turn
       and (old @board).may_lay(seat, move)
@@ -348,6 +352,7 @@ fn Game.record(edit self, take board: Board, take played: Played) {
   claim @board == old board and @history == old @history + [old played]
   claim @has_passed_turn(old played) and @has_passed_orders(old self, mover)
   claim @is_over() or @orders_of(mover).is_rest_of((old self).orders_of(mover), move)
+  claim @is_over() or @orders_of(mover).is_left_by(move, (old self).orders_of(mover))
   claim if (old self).orders_of(mover).moves.is_empty() { @orders_of(mover).moves.is_empty() }
 
   rival = played.seat.rival()

@@ -39,19 +39,23 @@ pub spec fn Orders.is_rest_of(self, was: Orders, played: Move) -> Bool {
   }
 }
 
+// The move has used up its pair's first order, or else cancelled that pair's, and no others.
+pub spec fn Orders.is_left_by(self, played: Move, was: Orders) -> Bool {
+  every pair: Size {
+    if pair != played.pair {
+      @on(pair) == was.on(pair)
+    } else if was.has_next(played) {
+      @on(pair) == was.on(pair)[1..]
+    } else {
+      @on(pair).size == 0
+    }
+  }
+}
+
 // The orders that are left once their player has made this move, by hand or by order. If it isn't
 // its pair's first order, the pair's others would start from the wrong point, so they all go.
 pub fn Orders.after(self, played: Move) -> Orders {
-  claim every pair: Size {
-    if pair != played.pair {
-      result.on(pair) == @on(pair)
-    } else if @has_next(played) {
-      result.on(pair) == @on(pair)[1..]
-    } else {
-      result.on(pair).size == 0
-    }
-  }
-
+  claim result.is_left_by(played, self)
   claim result.at_once == @at_once and result.dropped == @dropped and not result.is_due
   claim result.moves.size <= @moves.size
 

@@ -133,7 +133,8 @@ fn moves_on(orders: Orders, pair: Size) -> List<Move> {
 fn is_fairly_due(was: Game, now: Game) -> Bool {
   :playing(turn) = now.phase else return true
   if not now.orders_of(turn.seat).is_due { return true }
-  played = now.history.get(was.history.size) else return was.orders_of(turn.seat).is_due
+  played = now.history.get(was.history.size)
+    else return now.orders_of(turn.seat) == was.orders_of(turn.seat)
   played.seat == turn.seat or every i, pair in was.board.pairs {
     pair.owner != turn.seat or (i < now.board.pairs.size and now.board.pairs[i].route == pair.route)
   }

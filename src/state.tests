@@ -332,3 +332,10 @@ test "an order falls due only with a new turn, and not if the rival's move rerou
     48h,
   )
 }
+
+test "new orders don't take over a turn that was due for the old ones" {
+  game = with_orders(two_lanes(), ordering([on_pair(0, "e")], true, true))
+  is_due = each(true, false)
+  replaced = with_orders(game, ordering([on_pair(0, "s")], true, is_due))
+  expect is_allowed("ann", game, replaced) == not is_due
+}
