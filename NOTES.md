@@ -1,7 +1,9 @@
 # Notes
 
 ## Open questions
-None.
+- Should `waiting_for` show `orders` when it's my rival's turn, and their order is waiting to cover it?
+  The ticket can be read that way, but rule 13 forbids it. So it shows `rival`, and `orders` always
+  means my own, on my own turn.
 
 ## Rules that must always hold
 1. Tracks of different pairs never touch on the same side, and a hole occupies both sides.
@@ -25,6 +27,11 @@ None.
     to start, or else its usual advance.
 15. Orders reserve nothing. One that's waiting changes no held route, gets nobody's move refused, and
     never stalls a game.
+16. Each of my games is in exactly one of the four lists, which is the one that its `waiting_for`
+    names to me.
+17. A challenge that needs my answer, or a turn of mine for which I have no order waiting, is always
+    under `you`.
+18. An overdue turn never fails inside the service, if its player has no orders waiting.
 
 ## Other rules
 - No held route of a new board is padded to even the scores. None could be made cheaper with all the
@@ -55,6 +62,8 @@ None.
 - `at_once` is shown as true only while an order is waiting. An empty list also clears `dropped`.
 - A preview of orders shows them as `orders`, as if they had been left. Its turn, status and `moves`
   are those of the game as it stands.
+- A preview's `waiting_for` goes by the turn and the orders that it shows.
+- An empty `?waiting_for=` is an unknown value, and gets 400.
 - A held route is the cheapest that the service found, and doesn't aim for the twins' bonus. Both
   players see all of them.
 - When a move makes two held routes want the same point, the mover's is asked to give way first. If
