@@ -39,6 +39,8 @@ pub type OutOfTurn =
   | not_your_turn
   | wrong_turn_number
 
+pub type WaitingFor = you | rival | orders | nobody
+
 pub fn Game.new(copper: Str, tin: Str, take board: Board) -> Game {
   require board.has_work_for(:copper)
 
@@ -63,6 +65,17 @@ pub fn Game.orders_of(self, seat: Seat) -> read Orders {
 
 pub fn Game.turn_number(self) -> Int { @history.size + 1 }
 pub fn Game.is_over(self) -> Bool { @phase is :finished | :resigned(_) }
+
+// What the game is waiting for, as this player sees it. Their rival's orders are secret, so a turn
+// that those will cover still waits for `rival`.
+pub fn Game.waiting_for(self, you: Seat) -> WaitingFor {
+  match @phase {
+    :invited => if you == :copper { :you } else { :rival }
+    :playing(turn) if turn.seat != you => :rival
+    :playing(_) => if @orders_of(you).moves.is_empty() { :you } else { :orders }
+    :finished | :resigned(_) => :nobody
+  }
+}
 
 // It's none for a draw, and until the game is over.
 pub fn Game.winner(self) -> Seat? {

@@ -238,7 +238,7 @@ test "on each size of board, the game, its drawing and its place in the list agr
     game.check_drawing(duel.ann.get("{duel.path}/board").body)
     (shown, listed) = (duel.bo.get(duel.path), duel.bo.get("/games"))
     expect shown.text_at("copper.name") == "ann" and shown.text_at("tin.name") == "bo"
-    for field in ["id", "status", "you", "copper", "tin", "turn", "winner"] {
+    for field in ["id", "status", "you", "copper", "tin", "turn", "winner", "waiting_for"] {
       expect listed.json_at("games.0.{field}") == shown.json_at(field)
     }
   })
@@ -353,9 +353,12 @@ const old_log_end: [u8] = embed "before_level/state.end"
 const old_challenge: Str = embed "before_level/challenge.json"
 const old_game: Str = embed "before_level/game.json"  // Bo's view, just before there were orders.
 
-// An old reply, as it should be now that there are orders.
-fn with_new_fields(reply: Str) -> Text {
-  reply.trim().trim_suffix("}").replace(`"by_service":false`, `"by_service":false,"by_order":false`)
+// An old reply, as it should be now that games have `orders` and `waiting_for`.
+fn with_new_fields(reply: Str, waiting_for: Str) -> Text {
+  reply.trim()
+      .trim_suffix("}")
+      .replace(`"by_service":false`, `"by_service":false,"by_order":false`)
+      .replace(`"winner":null`, "\"winner\":null,\"waiting_for\":\"{waiting_for}\"")
     + `,"orders":{"at_once":false,"moves":[],"dropped":[]}}`
 }
 
@@ -363,7 +366,7 @@ test "a challenge from before boards were level keeps its board, and copper wins
   with_old_data(() => {
     (ann, bo) = (log_in("ann"), log_in("bo"))
     path = "/games/{bo.get("/games").text_at("games.0.id")}"
-    expect bo.get(path).body == with_new_fields(old_challenge)
+    expect bo.get(path).body == with_new_fields(old_challenge, waiting_for: "rival")
     expect has_same_board(bo.get(path), ann.post("{path}/accept", ""))
     game = advance_to_the_end(Duel { ann, bo, path })
     expect game.int_at("copper.score") == 177 and game.int_at("tin.score") == 163
@@ -387,7 +390,7 @@ test "a game that was saved before there were orders opens as it was, and can ha
   with_old_data(() => {
     (ann, bo) = (log_in("ann"), log_in("bo"))
     path = "/games/{bo.get("/games").text_at("games.1.id")}"
-    expect bo.get(path).body == with_new_fields(old_game)
+    expect bo.get(path).body == with_new_fields(old_game, waiting_for: "you")
     expect referee.checked(ann.get(path).body).orders == referee.no_orders
     _ = bo.put("{path}/orders", `{"turn":2,"moves":[{"pair":"F","steps":["west"]}]}`)
     _ = ann.put("{path}/orders", `{"turn":2,"moves":[{"pair":"C","steps":["north"]}]}`)

@@ -3,7 +3,7 @@
 import random { Rng }
 import ./board { Board, Move }
 import ./deal
-import ./game { Game }
+import ./game { Game, WaitingFor }
 import ./grid { Point, Step }
 import ./orders { Dropped }
 import ./pair { Seat }
@@ -94,7 +94,14 @@ fn Model.check(self, real: Game) {
     (orders, sheet) = (real.orders_of(seat), @sheets[Int(seat)])
     expect orders.moves == sheet.notes.map(note => copy note.move)
     expect orders.dropped == sheet.dropped and orders.at_once == sheet.at_once
+    expect real.waiting_for(seat) == @waiting_for(seat)
   }
+}
+
+fn Model.waiting_for(self, seat: Seat) -> WaitingFor {
+  :playing(turn) = @game.phase else return :nobody
+  is_covered = @sheets[Int(seat)].notes.size > 0
+  if turn.seat != seat { :rival } else if is_covered { :orders } else { :you }
 }
 
 fn open_pairs(board: Board, seat: Seat) -> List<Int> {

@@ -21,7 +21,7 @@ with scenarios
 //  5 e╌╌╯  ╎  ·  ·  ·  ·  D     5 ·  ·  ·  ╎  ·  ·  ·  ·
 //  6 ·  ·  ╎  F  ·  ·  ·  ·     6 ·  ·  ·  ○  ·  ·  ·  ·
 //  7 ·  ·  ╰╌╌╌╌╌╌╌╌A  ·  ·     7 ·  ·  ·  ·  ·  ·  ·  ·
-fn start_duel() -> Duel {
+pub fn start_duel() -> Duel {
   (ann, bo) = (sign_up("ann"), sign_up("bo"))
   Random.below.answer_next(1)  // This is the deal's seed.
   duel_between(ann, bo, "small")
@@ -35,11 +35,11 @@ fn moves(text: Str) -> List<ShownOrder> {
   })
 }
 
-fn orders_body(turn: Int, text: Str, at_once: Bool = false) -> Text {
+pub fn orders_body(turn: Int, text: Str, at_once: Bool = false) -> Text {
   json.object().put("turn", turn).put("at_once", at_once).put("moves", moves(text)).finish()
 }
 
-fn move_body(turn: Int, text: Str) -> Text {
+pub fn move_body(turn: Int, text: Str) -> Text {
   [move] = moves(text) else panic("that isn't one move")
   json.object().put("turn", turn).put("pair", move.pair).put("steps", move.steps).finish()
 }
@@ -71,13 +71,16 @@ fn is_refused(reply: Reply, status: Int, code: Str) -> Bool {
 test "orders can be left on either player's turn, and replaced, and nothing else changes" {
   with_server(() => {
     duel = start_duel()
-    (player, first, second) = each((duel.ann, "A:n B:e", "C:d"), (duel.bo, "D:s E:d", "F:w"))
+    (player, first, second, waiting_for) =
+      each((duel.ann, "A:n B:e", "C:d", "orders"), (duel.bo, "D:s E:d", "F:w", "rival"))
     before = duel.seen_by(player)
     expect before.orders == no_orders
-    expect duel.leave(player, first, true) == Shown { ..before, orders: waiting(first, true) }
+    expect duel.leave(player, first, true)
+      == Shown { ..before, waiting_for, orders: waiting(first, true) }
     body = json.object().put("turn", 1).put("moves", moves(second)).finish()  // It has no at_once.
     left = shown(player.put("{duel.path}/orders", body))
-    expect left == Shown { ..before, orders: waiting(second) } and duel.seen_by(player) == left
+    expect left == Shown { ..before, waiting_for, orders: waiting(second) }
+      and duel.seen_by(player) == left
   })
 }
 
@@ -261,7 +264,8 @@ test "with at_once, each player's orders follow within a second, from the next t
     _ = duel.leave(duel.ann, ann_advances, at_once: true)
     _ = duel.leave(duel.bo, bo_advances, at_once: true)
     wait(1h)
-    expect duel.seen_by(duel.ann) == Shown { ..dealt, orders: waiting(ann_advances, true) }
+    expect duel.seen_by(duel.ann)
+      == Shown { ..dealt, waiting_for: "orders", orders: waiting(ann_advances, true) }
 
     reply = duel.play(duel.ann, "A:www")
     expect reply.record() == "A:www" and reply.turn?.number == 2
@@ -300,7 +304,8 @@ test "an order is held back for the day if the rival reroutes its player, or blo
     after = duel.play(duel.bo, move)
     expect (after.pairs[..3] != before.pairs[..3]) == lost.is_empty()
     wait(day - 1m)
-    expect duel.seen_by(duel.ann) == Shown { ..after, you: "copper", orders: before.orders }
+    expect duel.seen_by(duel.ann)
+      == Shown { ..after, you: "copper", waiting_for: "orders", orders: before.orders }
     wait(2m)
     game = duel.seen_by(duel.ann)
     expect game.record() == "C:w {move} B:e!"

@@ -41,6 +41,7 @@ pub data Shown is Json {
   tin: ShownPlayer,
   turn: ShownTurn?,
   winner: Text?,
+  waiting_for: Text,
   width: Int,
   pairs: List<ShownPair>,
   moves: List<ShownMove>,
@@ -121,7 +122,18 @@ fn with_board_checked(body: Str) -> Shown {
 
   check_score(game, "copper", game.copper)
   check_score(game, "tin", game.tin)
+  check_waiting_for(game)
   game
+}
+
+fn check_waiting_for(game: Shown) {
+  is_yours = game.you == if game.status == "invited" { "copper" } else { game.turn?.seat }
+  expect game.waiting_for == match (game.status[..], is_yours, game.orders.moves.size) {
+    ("finished" | "resigned", _, _) => "nobody"
+    (_, false, _) => "rival"
+    (_, true, 0) => "you"
+    (_, true, _) => "orders"
+  }
 }
 
 fn check_pair(game: Shown, pair: ShownPair) {

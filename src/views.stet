@@ -4,7 +4,7 @@ import format
 import json { Json }
 import server/members { Members }
 import ./board { Board, Refusal }
-import ./game { Game }
+import ./game { Game, WaitingFor }
 import ./grid { Point, Step }
 import ./orders { Orders }
 import ./pair { Seat }
@@ -33,6 +33,7 @@ pub data Summary {
   tin: Player,
   turn: TurnView?,
   winner: Seat?,
+  waiting_for: WaitingFor,
 }
 
 pub Summary is Json { writes_null = true }
@@ -97,6 +98,7 @@ fn summarize_on(board: Board, id: Str, game: Game, you: Seat, everyone: Members)
       none
     },
     winner: game.winner(),
+    waiting_for: game.waiting_for(you),
   }
 }
 
