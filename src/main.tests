@@ -17,7 +17,7 @@ pub fn sign_up(name: Str) -> TestClient {
   as_user(name).with_login(anonymous().post("/join", "name={name}&password={name}+password", :form))
 }
 
-fn challenge(challenger: TestClient, rival: Str) -> Reply {
+pub fn challenge(challenger: TestClient, rival: Str) -> Reply {
   challenger.post("/games", json.object().put("rival", rival).finish())
 }
 
@@ -335,7 +335,7 @@ test "a game that both players abandon still ends, in a draw" {
 
 // The last version that dealt uneven boards saved this data, in a scene. The log's padding is cut.
 // Bo has a small game under way against Ann, and a large challenge, whose reply is challenge.json.
-fn with_old_data(scenario: fn()) {
+pub fn with_old_data(scenario: fn()) {
   scenarios.run(
     main,
     files: [
@@ -494,7 +494,9 @@ test "a stranger can't tell that two members have a game" {
     })
 
     _ = challenge(cy, "bo")
-    worlds.also_get(["/games?limit=1"])
+    worlds.also_get([
+      "/games?limit=1", "/games?waiting_for=you", "/games?waiting_for=rival&limit=1",
+    ])
   })
 }
 

@@ -342,6 +342,7 @@ fn snoop(duel: Duel, move: Str) -> List<Reply> {
     bo.get(path),
     bo.get("{path}/board"),
     bo.get("/games?limit=1"),
+    bo.get("/games?waiting_for=you"),
     bo.post("{path}/preview", move_body(2, "E:e")),
     bo.post("{path}/orders/preview", orders_body(2, "E:e")),
     bo.put("{path}/orders", orders_body(2, "E:e")),
@@ -360,6 +361,7 @@ test "a rival can't tell that there are orders, even once they've been held back
     _ = duel.play(duel.ann, "C:w")
     _ = worlds.secretly(owner: duel.ann, outsiders: [duel.bo], () => plot(duel, orders))
     _ = snoop(duel, move)
+    worlds.also_get(["/games?waiting_for=rival", "/games?waiting_for=orders"])
     wait(1m)
   })
 }

@@ -7,7 +7,7 @@ import server/verbs { Verbs }
 import ./board { Move, Refusal }
 import ./deal { BoardSize }
 import ./diagram
-import ./game { OutOfTurn }
+import ./game { OutOfTurn, WaitingFor }
 import ./grid { Step }
 import ./orders { BadOrders, Plan, max_orders }
 import ./state { Seated, database }
@@ -46,13 +46,17 @@ fn challenge(caller: SignedIn<Text>, request: Request, wanted: Challenge) -> Res
 }
 
 type PageSize = Int where 1 <= it <= 200
-data Wanted is http.Query { from: Text = "", limit: PageSize = 50 }
+data Wanted { from: Text = "", limit: PageSize = 50, waiting_for: WaitingFor? = none }
+Wanted is http.Query { null_is_none = false }  // So an empty `waiting_for` is refused.
 
 data Games { games: List<Summary>, next: Text? }
 Games is Json { writes_null = true }
 
 fn list(caller: SignedIn<Text>, request: Request, wanted: Wanted) -> Games {
-  page = database.read(request, state => state.games_of(caller, wanted.from, wanted.limit))
+  page = database.read(
+    request,
+    state => state.games_of(caller, wanted.waiting_for, wanted.from, wanted.limit),
+  )
   everyone = database.members()
   games = page.items.map(seated => views.summarize(seated.id, seated.game, seated.seat, everyone))
   Games { games, next: page.next }

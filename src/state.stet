@@ -7,7 +7,7 @@ import server/jobs
 import server/saved_state { Tx }
 import server/store
 import ./board { Board, Move }
-import ./game { Game, OutOfTurn, Played }
+import ./game { Game, OutOfTurn, Played, WaitingFor }
 import ./grid { Step }
 import ./orders { Orders, Plan }
 import ./pair { Pair, Seat }
@@ -17,6 +17,7 @@ const max_challenges = 2_000
 
 data GameIndexes {
   player: store.Index<Text>,
+  player_list: store.Index<(Text, Text)>,  // By player, and the `waiting_for` that they're shown.
   challenger: store.Index<Text>,
   waiting: store.Index<(Text, Text)>,  // Challenges that have no answer, by challenger and rival.
   due: store.Due,
@@ -26,6 +27,8 @@ GameIndexes is store.Indexes<Text, Game> {
   fn add_keys(edit self, _id: Text, game: Game) {
     @player.add(game.copper)
     @player.add(game.tin)
+    @player_list.add((game.copper, game.waiting_for(:copper).name))
+    @player_list.add((game.tin, game.waiting_for(:tin).name))
     @challenger.add(game.tin)
     if game.phase is :invited { @waiting.add_unique((game.tin, game.copper)) }
     @due.add(game.due_at())
@@ -155,13 +158,22 @@ pub data Seated { id: Text, game: Game, seat: Seat }
 
 pub fn State.game_for(self, caller: SignedIn<Text>, id: Str) -> Seated { @seated(caller.id, id) }
 
-// The caller's games, newest first.
-pub fn State.games_of(self, caller: SignedIn<Text>, cursor: Str, limit: Int) -> store.Page<Seated> {
+// The caller's games, newest first. That's all of them, unless `waiting_for` picks one list.
+pub fn State.games_of(
+  self,
+  caller: SignedIn<Text>,
+  waiting_for: WaitingFor?,
+  cursor: Str,
+  limit: Int,
+) -> store.Page<Seated> {
   claim every seated in result.items { seated.game.player(seated.seat) == caller.id }
 
-  @games
-    .all_with_key(it => it.player, caller.id)
-    .reversed()
+  games = match waiting_for {
+    some(list) => @games.all_with_key(it => it.player_list, (caller.id, list.name))
+    none => @games.all_with_key(it => it.player, caller.id)
+  }
+
+  games.reversed()
     .page(cursor, limit, (id, game) => Seated { id, game, seat: try game.seat_of(caller.id) })
 }
 

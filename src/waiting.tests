@@ -1,6 +1,10 @@
 // What games are waiting for, as players meet it on the real server.
-import server/scenarios { Reply, TestClient, day, wait }
-import ./main { Duel, challenge_ann, sign_up, with_server }
+import json { Json }
+import tasks
+import server/scenarios { Reply, TestClient, day, kill, start, wait }
+import ./main {
+  Duel, challenge, challenge_ann, duel_between, log_in, sign_up, with_old_data, with_server,
+}
 import ./order_scenes { move_body, orders_body, start_duel }
 
 with scenarios
@@ -18,11 +22,32 @@ fn Duel.leave(self, player: TestClient, moves: Str, at_once: Bool = false) -> Te
   waiting_for(player.put("{@path}/orders", orders_body(turn, moves, at_once)))
 }
 
+const values: List<Text> = ["you", "rival", "orders", "nobody"]
+
+data Listed { id: Text, waiting_for: Text }
+data Page is Json { games: List<Listed>, next: Text? }
+
+fn page(player: TestClient, query: Str) -> Page {
+  json.decode<Page>(player.get("/games?{query}").body)
+}
+
+// Returns all of a player's games, and fails the test unless each is in just the list that it
+// names.
+fn checked_lists(player: TestClient) -> List<Listed> {
+  games = page(player, "").games
+  for value in values {
+    expect page(player, "waiting_for={value}")
+      == Page { games: games.filter(game => game.waiting_for == value), next: none }
+  }
+
+  games
+}
+
 // What Ann and Bo are each shown. It's their newest game, and their lists have to agree.
 fn Duel.waits(self) -> List<Text> {
   [@ann, @bo].map(player => {
     shown = waiting_for(player.get(@path))
-    expect player.get("/games").text_at("games.0.waiting_for") == shown
+    expect checked_lists(player)[0].waiting_for == shown
     shown
   })
 }
@@ -50,6 +75,9 @@ test "a turn that's covered waits for orders until they're cancelled, and the ri
     expect duel.leave(ann, "A:w", at_once) == "orders"
     expect waiting_for(ann.post(preview, orders_body(1, "", at_once))) == "you"
     expect waiting_for(duel.bo.post(preview, orders_body(1, "D:n", at_once))) == "rival"
+    expect duel.waits() == ["orders", "rival"]
+    kill()
+    start([])
     expect duel.waits() == ["orders", "rival"]
     expect duel.leave(ann, "", at_once) == "you" and duel.waits() == ["you", "rival"]
   })
@@ -121,5 +149,109 @@ test "a game that's resigned waits for nobody, though it had an order" {
     _ = duel.leave(duel.ann, "A:w")
     expect waiting_for(duel.ann.post("{duel.path}/resign", "")) == "nobody"
     expect duel.waits() == ["nobody", "nobody"]
+  })
+}
+
+// Gives Ann seven games, which `numbers` counts from the oldest.
+fn start_seven_games() -> List<Duel> {
+  (ann, bo, cy) = (sign_up("ann"), sign_up("bo"), sign_up("cy"))
+  games = List.filled_by(7, i => match i + 1 {
+    3 => Duel { ann, bo: cy, path: "/games/{challenge(cy, "ann").text_at("id")}" }
+    7 => Duel { ann, bo: cy, path: "/games/{challenge(ann, "cy").text_at("id")}" }
+    else => {
+      Random.below.answer_next(1)
+      duel_between(ann, bo, "small")
+    }
+  })
+
+  _ = ann.post("{games[1].path}/resign", "")
+  _ = games[3].play(ann, "A:www")
+  _ = games[4].leave(ann, "A:w")
+  games
+}
+
+fn Page.numbers(self, among: [Duel]) -> List<Int> {
+  @games.map(game => {
+    1 + (among.find_where(duel => duel.path == "/games/{game.id}") else panic("that's no game"))
+  })
+}
+
+fn Page.cursor(self) -> Str { @next else panic("that's the last page") }
+
+test "each list has just its own games, newest first, a page at a time" {
+  with_server(() => {
+    games = start_seven_games()
+    ann = games[0].ann
+    first = page(ann, "waiting_for=you&limit=2")
+    expect first.numbers(games) == [6, 3]
+    for (query, numbers) in [
+      ("waiting_for=you&limit=2&from={first.cursor()}", [1][..]),
+      ("waiting_for=you&limit=3", [6, 3, 1]),
+      ("waiting_for=rival", [7, 4]),
+      ("waiting_for=orders", [5]),
+      ("waiting_for=nobody", [2]),
+      ("", [7, 6, 5, 4, 3, 2, 1]),
+    ] {
+      last = page(ann, query)
+      expect last.numbers(games) == numbers and last.next is none
+    }
+
+    expect checked_lists(games[0].bo).size == 5 and checked_lists(games[2].bo).size == 2
+  })
+}
+
+test "a player who deals with one page's games misses none on the next" {
+  with_server(() => {
+    games = start_seven_games()
+    ann = games[0].ann
+    first = page(ann, "waiting_for=you&limit=2")
+    expect games[5].play(ann, "A:www") == "rival" and ann.delete(games[2].path).status() == 204
+    expect page(ann, "waiting_for=you&limit=2&from={first.cursor()}").numbers(games) == [1]
+  })
+}
+
+test "an unknown list is refused, and a member with no games has four empty ones" {
+  with_server(() => {
+    _ = start_duel()
+    dee = sign_up("dee")
+    for value in ["me", "", "You", "you,rival", "0"] {
+      reply = dee.get("/games?waiting_for={value}")
+      expect reply.status() == 400 and reply.text_at("error") == "bad_request"
+      expect reply.text_at("field") == "waiting_for"
+    }
+
+    for value in values {
+      expect dee.get("/games?waiting_for={value}&from=").body == `{"games":[],"next":null}`
+    }
+  })
+}
+
+test "games that were saved before there were lists are in the right ones" {
+  with_old_data(() => {
+    expect checked_lists(log_in("ann")).map(game => game.waiting_for[..]) == ["you", "rival"]
+    expect checked_lists(log_in("bo")).map(game => game.waiting_for[..]) == ["rival", "you"]
+  })
+}
+
+test "a list that races a move and orders shows only its own games, and ends up right" {
+  with_server(() => {
+    duel = start_duel()
+    replies = simulate(only: [], () => tasks.map_index(3, i => match i {
+      0 => duel.ann.post("{duel.path}/moves", move_body(1, "A:www"))
+      1 => duel.bo.put("{duel.path}/orders", orders_body(1, "D:n"))
+      else => duel.bo.get("/games?waiting_for=rival")
+    }))
+
+    expect json.decode<Page>(replies[2].body).games.all(game => game.waiting_for == "rival")
+    expect duel.waits() == ["rival", if replies[1].status() == 200 { "orders" } else { "you" }]
+  })
+}
+
+test "whatever fails while orders are left, a game's list agrees with what was saved" {
+  with_server(() => {
+    duel = start_duel()
+    _ = simulate(() => duel.ann.put("{duel.path}/orders", orders_body(1, "A:w")))
+    is_left = duel.ann.get(duel.path).int_at("orders.moves.size") == 1
+    expect duel.waits() == [if is_left { "orders" } else { "you" }, "rival"]
   })
 }
