@@ -2,6 +2,7 @@
 part privacy, rules
 
 import error
+import system
 import server/http { SignedIn }
 import server/jobs
 import server/saved_state { Tx }
@@ -168,13 +169,28 @@ pub fn State.games_of(
 ) -> store.Page<Seated> {
   claim every seated in result.items { seated.game.player(seated.seat) == caller.id }
 
+  @page_of(caller.id, waiting_for, cursor, limit)
+}
+
+fn State.page_of(
+  self,
+  member_id: Str,
+  waiting_for: WaitingFor?,
+  cursor: Str,
+  limit: Int,
+) -> store.Page<Seated> {
   games = match waiting_for {
-    some(list) => @games.all_with_key(it => it.player_list, (caller.id, list.name))
-    none => @games.all_with_key(it => it.player, caller.id)
+    some(list) => @games.all_with_key(it => it.player_list, (member_id, list.name))
+    none => @games.all_with_key(it => it.player, member_id)
   }
 
-  games.reversed()
-    .page(cursor, limit, (id, game) => Seated { id, game, seat: try game.seat_of(caller.id) })
+  // Only `limit` ends a page. The usual limit on its bytes would cut one of long games short.
+  games.reversed().page(
+    cursor,
+    limit,
+    (id, game) => Seated { id, game, seat: try game.seat_of(member_id) },
+    max_bytes: system.no_limit,
+  )
 }
 
 // Other people's games get 404, as if they didn't exist.

@@ -247,6 +247,18 @@ test "a member can start 2,000 games, and can still be challenged after that" {
   expect state.challenge(edit ann, "bo", board).seat == :tin
 }
 
+test "every page but the last is full, even of long games on large boards" {
+  var game = Game("ann", "bo", deal.deal(:large, 1)), state = State {}
+  game.accept(:copper, Moment.epoch())
+  while game.phase is :playing(turn) { game.play_overdue_turn(turn.ends) }
+  for i in 0..250 { state.games.insert(i.zero_pad(3), game) }
+
+  list = each(none, some(WaitingFor.nobody))
+  first = state.page_of("ann", list, "", 200)
+  last = state.page_of("ann", list, first.next else panic("there's only one page"), 200)
+  expect first.items.size == 200 and last.items.size == 50 and last.next is none
+}
+
 fn ordering(moves: [Move], at_once: Bool = false, is_due: Bool = false) -> Orders {
   Orders { moves: copy moves, at_once, is_due }
 }
