@@ -128,8 +128,10 @@ The proofs take the server library's word for storing rows and for who is signed
   overdue turn plays one of their orders, or with none left advances their first unfinished pair.
   That the server makes the call is only tested.
 - Every game ends. Each move uses up a point of the board, so there are at most 128, 288 or 512 of
-  them, and if both players walk away, the service's turns finish the board. An advance can't panic.
-  An order may need the router, so it's only tested that trying one doesn't.
+  them, and if both players walk away, the service's turns finish the board.
+- An overdue turn can't fail or panic if its player has no orders waiting, whatever the rival's are.
+  An order may need the router, so with one it's only tested, apart from the advance. So is the job
+  that loads and saves the game.
 
 **Orders** (src/orders.stet, src/game.stet, src/secrecy.stet)
 - Leaving orders changes nothing but that player's orders.

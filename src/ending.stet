@@ -48,6 +48,15 @@ pub fn an_order_uses_a_turn(edit game: Game, now: Moment) {
   }
 }
 
+// Only an order can need the router, so without one, no part of an overdue turn can go wrong. The
+// rival may have any orders.
+pub fn a_turn_with_no_orders_never_fails(edit game: Game, now: Moment) fails nothing {
+  require game.phase is :playing(turn) and game.orders_of(turn.seat).moves.is_empty()
+  claim never panics
+
+  game.play_overdue_turn(now)
+}
+
 // If both players walk away, the service finishes the board, at one turn a day.
 pub fn an_abandoned_game_ends(edit game: Game) {
   claim if (old game.phase) is :playing(_) { game.phase is :finished }
