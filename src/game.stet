@@ -69,6 +69,13 @@ pub fn Game.is_over(self) -> Bool { @phase is :finished | :resigned(_) }
 // What the game is waiting for, as this player sees it. Their rival's orders are secret, so a turn
 // that those will cover still waits for `rival`.
 pub fn Game.waiting_for(self, you: Seat) -> WaitingFor {
+  spec is_awaited =
+    (@phase is :invited and you == :copper) or (@phase is :playing(turn) and turn.seat == you)
+  spec is_covered = @phase is :playing(_) and @orders_of(you).moves.size > 0
+  claim (result == :you) == (is_awaited and not is_covered)
+  claim (result == :orders) == (is_awaited and is_covered)
+  claim (result == :nobody) == (@phase is :finished | :resigned(_))
+
   match @phase {
     :invited => if you == :copper { :you } else { :rival }
     :playing(turn) if turn.seat != you => :rival

@@ -1,5 +1,5 @@
 // The stored games, and the rules that every change to them follows.
-part privacy, rules
+part lists, privacy, rules
 
 import error
 import system
@@ -179,18 +179,28 @@ fn State.page_of(
   cursor: Str,
   limit: Int,
 ) -> store.Page<Seated> {
-  games = match waiting_for {
+  claim every seated in result.items { seated.game.player(seated.seat) == member_id }
+
+  // Only `limit` ends a page. The usual limit on its bytes would cut one of long games short.
+  @list_of(member_id, waiting_for)
+    .reversed()
+    .page(
+      cursor,
+      limit,
+      (id, game) => Seated { id, game, seat: try game.seat_of(member_id) },
+      max_bytes: system.no_limit,
+    )
+}
+
+fn State.list_of(
+  self,
+  member_id: Str,
+  waiting_for: WaitingFor?,
+) -> store.Iter<Text, Game, store.InMemory, store.ByIndex<Text>> {
+  match waiting_for {
     some(list) => @games.all_with_key(it => it.player_list, (member_id, list.name))
     none => @games.all_with_key(it => it.player, member_id)
   }
-
-  // Only `limit` ends a page. The usual limit on its bytes would cut one of long games short.
-  games.reversed().page(
-    cursor,
-    limit,
-    (id, game) => Seated { id, game, seat: try game.seat_of(member_id) },
-    max_bytes: system.no_limit,
-  )
 }
 
 // Other people's games get 404, as if they didn't exist.

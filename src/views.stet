@@ -77,6 +77,8 @@ pub data GameView is Json {
 }
 
 pub fn summarize(id: Str, game: Game, you: Seat, everyone: Members) -> Summary {
+  claim result.waiting_for == game.waiting_for(you)
+
   summarize_on(game.board, id, game, you, everyone)
 }
 
@@ -103,11 +105,15 @@ fn summarize_on(board: Board, id: Str, game: Game, you: Seat, everyone: Members)
 }
 
 pub fn show(id: Str, game: Game, you: Seat, everyone: Members) -> GameView {
+  claim result.summary.value.waiting_for == game.waiting_for(you)
+
   show_on(game.board, id, game, you, everyone)
 }
 
 // Shows the game with the pairs and scores of `board`, in place of its own.
 pub fn show_on(board: Board, id: Str, game: Game, you: Seat, everyone: Members) -> GameView {
+  claim result.summary.value.waiting_for == game.waiting_for(you)
+
   GameView {
     summary: format.Flat(summarize_on(board, id, game, you, everyone)),
     width: board.width,
