@@ -1,7 +1,7 @@
 // Plays whole games on the largest board against the built server, several at once, with players
 // who try wild moves. Then it kills the server, and checks that the games are really on the disk.
 // First it times large challenges, since finding a level board takes longest there, and
-// the longest lists of orders, which are played at once.
+// the longest lists of orders, which are played at once, and finding one game among 2,000.
 import exec
 import json { Json }
 import random
@@ -18,6 +18,8 @@ data Game is Json { id: Text, status: Text, turn: Turn?, pairs: List<Pair>, move
 data Move is Json { turn: Int, pair: Text, steps: List<Text> }
 data Order { pair: Text, steps: List<Text> }
 data Orders is Json { turn: Int, at_once: Bool, moves: List<Order> }
+data Listed { id: Text }
+data Page is Json { games: List<Listed>, next: Text? }
 
 const directions: List<Text> = ["north", "east", "south", "west"]
 
@@ -135,10 +137,28 @@ fn time_orders() {
   }
 }
 
+fn time_buried_game() {
+  (copper, tin) = (sign_up("veteran"), sign_up("regular"))
+  ids = List.filled_by(2_000, i => {
+    id = tin.post_json<Game>("/games", `{"rival":"veteran","size":"small"}`).id
+    _ = copper.post_json<Game>("/games/{id}/accept", "\{}")
+    if i > 0 { _ = copper.post_json<Game>("/games/{id}/resign", "\{}") }
+    id
+  })
+
+  sent = Clock.monotonic()
+  page = copper.get_json<Page>("/games?waiting_for=you")
+  if Clock.monotonic() - sent > 1s { panic("a list took over a second") }
+  if page != (Page { games: [Listed { id: ids[0] }], next: none }) {
+    panic("the list isn't just the oldest game")
+  }
+}
+
 fn main() {
   var server = start()
   time_large_challenges()
   time_orders()
+  time_buried_game()
   duels = tasks.map_index(4, play_duel)
 
   _ = exec.stop(server, :kill, 0s)
