@@ -59,7 +59,7 @@ curl -s --oauth2-bearer $bo $url/games/$id/board
 |-|-|
 | `POST /join`, `/login`, `/logout` | The first two take a `name` and a `password`, and return a `token` |
 | `POST /games` | Challenges `rival` to a board of some `size`, by default `medium` |
-| `GET /games` | Lists your games, newest first. Pass `limit`, and a page's `next` as `from` |
+| `GET /games` | Lists your games, newest first. Pass `limit`, a page's `next` as `from`, and `waiting_for` |
 | `GET /games/:id` | The turn, scores, moves and your `orders`, and each pair's `laid` copper, `held` route and `advance` |
 | `GET /games/:id/board` | Draws the board as text |
 | `POST /games/:id/accept` | Accepts a challenge |
@@ -73,6 +73,17 @@ curl -s --oauth2-bearer $bo $url/games/$id/board
 To advance along a held route, send that pair's `advance` as `steps`. A refusal has an `error` code
 and a `message`. It's 409 for something out of turn, and 422 for a move that the board refuses, such
 as `touches_copper` or `no_way_to_finish`. A write can be retried under an `idempotency-key` header.
+
+### What a game is waiting for
+Every game has a `waiting_for`, and `GET /games?waiting_for=you` lists only those with that value.
+An unknown value gets 400. Every page of a list but the last is full.
+
+| `waiting_for` | Means |
+|-|-|
+| `you` | You have a challenge to answer, or it's your turn and you have no order waiting |
+| `orders` | It's your turn, and you have an order waiting, even one that the board would now refuse |
+| `rival` | Your rival has a challenge to answer, or it's their turn, with or without orders |
+| `nobody` | The game is over |
 
 ### Orders
 On either player's turn, you can leave up to 50 secret moves for the service to play for you:
@@ -146,6 +157,13 @@ The proofs take the server library's word for storing rows and for who is signed
   resignation get the same answers in both, and leave games that still differ only in those. That
   each route sends no more than this is only tested. Nothing covers how long a reply takes.
 
+**Lists** (src/lists.stet, src/game.stet, src/views.stet)
+- A game's `waiting_for` follows the table above, in a list and in a whole game.
+- Each of your games is in exactly one of your four lists, which is the one that it names to you.
+  A challenge that needs your answer, or your turn with no order waiting, is always under `you`.
+- That's proved of each whole list. That the route picks the list that was asked for, and that its
+  pages are full, newest first and leave nothing out, is only tested.
+
 **Every route and job** (`State.rules` in src/state.stet, and src/rules.stet). These are also checked
 at each change, so a change that broke one would save nothing.
 - Only a game's players change it, or the service once a turn is overdue or an order is due at once.
@@ -190,8 +208,10 @@ who was named.
   moves by hand, in a game with no orders, leave the same boards.
 - That orders are quick (test/run.stet). On large boards, leaving 50 took at most 43 ms, and with 40
   games playing at once, an order followed the last move within 16 ms.
-- That games saved before boards were level, and before orders, still open and play on
-  (src/before_level).
+- That the one game that needs you is found among 2,000 within a second (test/run.stet). It took
+  under 1 ms, and a page of 200 long games on large boards took 5 ms.
+- That games saved before boards were level, and before orders, still open, play on and are in the
+  right lists (src/before_level).
 - That the JSON and the drawing match the board. A referee that shares no code with the server
   (src/referee.tests) works out each pad, length, score, turn and refusal from the replies alone.
 - That both players are dealt the same job, the limits on challenges, and that a list has all of a
