@@ -158,7 +158,8 @@ The proofs take the server library's word for storing rows and for who is signed
   each route sends no more than this is only tested. Nothing covers how long a reply takes.
 
 **Lists** (src/lists.stet, src/game.stet, src/views.stet)
-- A game's `waiting_for` follows the table above, in a list and in a whole game.
+- A game's `waiting_for` follows the table above, in a list and in a whole game. That each route
+  shows the right game to the right seat, as in a preview, is only tested.
 - Each of your games is in exactly one of your four lists, which is the one that it names to you.
   A challenge that needs your answer, or your turn with no order waiting, is always under `you`.
 - That's proved of each whole list. That the route picks the list that was asked for, and that its
