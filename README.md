@@ -109,7 +109,12 @@ A version from before orders won't start on data that this one has saved games i
 before you upgrade.
 
 ## What's proved
-The proofs take the server library's word for storing rows and for who is signed in.
+The proofs take the server library's word for storing and indexing rows, and for who is signed in.
+They don't cover how long a reply takes. Nor do they see a request or the clock, so these are only
+tested:
+- That each route acts on what was sent, shows the right game or list to the right player, and sends
+  nothing more. That includes previews, and trying orders before they're left.
+- That the service wakes up when a turn or an order is due, and loads and saves that game.
 
 **Boards** (src/board.stet, src/deal.stet, src/moves.stet, src/score.stet)
 - Every board has an unbroken route for each pair. No two routes share a point, and none is on
@@ -132,44 +137,42 @@ The proofs take the server library's word for storing rows and for who is signed
 - Only the challenged member can accept, and they move first. Either player can resign a game that's
   under way, and then loses. A finished game has no unfinished pair, and the higher score wins it.
 - A move is played only on its player's turn and under that turn's number, and a refused one changes
-  nothing. The history keeps its earlier moves, and gains this one with its seat, its time and
-  whether the service played it, and by order.
+  nothing. The history keeps its earlier moves. It records who played this one and when, and whether
+  it was by hand, by order or by the service's advance.
 - The rival moves next, unless they have nothing left to lay. The player to move has an unfinished
-  pair, and 24 hours from the last move. Once those have passed, and not before, a call of the
-  overdue turn plays one of their orders, or with none left advances their first unfinished pair.
-  That the server makes the call is only tested.
-- Every game ends. Each move uses up a point of the board, so there are at most 128, 288 or 512 of
-  them, and if both players walk away, the service's turns finish the board.
-- An overdue turn can't fail or panic if its player has no orders waiting, whatever the rival's are.
-  An order may need the router, so with one it's only tested, apart from the advance. So is the job
-  that loads and saves the game.
+  pair, and 24 hours from the last move. Once those have passed, and not before, the turn is overdue.
+  The service then plays one of their orders, or with none left advances their first unfinished pair.
+- Playing an overdue turn can't fail or panic if its player has no orders waiting, whatever the
+  rival's are. An order may need the router, so it's only tested that playing one never fails.
+- Every game that has started ends, as long as its overdue turns are played. Each move uses up a
+  point of the board, so a game has at most 128, 288 or 512 moves.
 
 **Orders** (src/orders.stet, src/game.stet, src/secrecy.stet)
 - Leaving orders changes nothing but that player's orders.
-- A move by hand uses up its pair's first order if it's the same, and otherwise cancels that pair's orders.
-  The other pairs keep theirs.
+- A move by hand uses up its pair's first order if it's the same, and otherwise cancels that pair's
+  orders. The other pairs keep theirs.
+- The orders that are left for a pair stay in sequence. That they keep their places among other
+  pairs' orders is only tested, and so is that the service loses no others when it plays one.
 - On an overdue turn, a first order that follows its held route is played. That any other is dropped
   only if the board refuses it, and what `dropped` then lists, is only tested.
-- After a move, the next player's first order is due just if they asked for `at_once` and the rival's
-  move didn't reroute them. The service then plays it, or leaves all their orders waiting. That it
-  holds back only for a refusal, and acts within a second, is only tested.
-- Two games that differ only in your rival's orders are shown to you alike. Your moves, orders and
-  resignation get the same answers in both, and leave games that still differ only in those. That
-  each route sends no more than this is only tested. Nothing covers how long a reply takes.
+- After a move, the next player's first order is tried at once only if they asked for `at_once` and
+  the rival's move didn't reroute them. The service then plays it, or leaves all their orders
+  waiting. That it acts within a second, and never holds back without cause, is only tested.
+- Your rival's orders change nothing in how a game is shown to you, or in the answers to your moves,
+  orders and resignation, until the service plays one.
 
 **Lists** (src/lists.stet, src/game.stet, src/views.stet)
-- A game's `waiting_for` follows the table above, in a list and in a whole game. That each route
-  shows the right game to the right seat, as in a preview, is only tested.
+- A game's `waiting_for` follows the table above, in a list and in a whole game.
 - Each of your games is in exactly one of your four lists, which is the one that it names to you.
   A challenge that needs your answer, or your turn with no order waiting, is always under `you`.
-- That's proved of each whole list. That the route picks the list that was asked for, and that its
-  pages are full, newest first and leave nothing out, is only tested.
+- Cutting a list into pages isn't proved. That they're full, newest first and leave nothing out is
+  only tested.
 
 **Every route and job** (`State.rules` in src/state.stet, and src/rules.stet). These are also checked
 at each change, so a change that broke one would save nothing.
 - Only a game's players change it, or the service once a turn is overdue or an order is due at once.
   A game that's over never changes.
-- A game begins as its challenger's challenge to someone else, on a bare and level board. Only a
+- A game begins as your own challenge to someone else, on a bare and level board. Only a
   challenge can be removed. A game's players and its earlier moves never change.
 - Only the challenged member accepts, and nobody resigns for another. Otherwise a turn and its
   deadline change only with a move, which gives the next player 24 hours.
@@ -181,15 +184,10 @@ at each change, so a change that broke one would save nothing.
 - Each order is played once at most, and from the point where it was left to start: when a pair's
   copper grows, it loses the order that was played, or all of its orders.
 
-These rules don't see a request, so it's only tested that a route plays the move or leaves the orders
-that were sent, that orders are tried before they're left, and that a challenge goes to the member
-who was named.
-
 **Strangers** (src/privacy.stet, src/state.stet)
 - Looking up a game finds it for its two players. For anyone else the answer is the same, whatever
   that game holds and whether or not it exists. A member's list has only their own games.
-- This stops at those two lookups. That each route uses them is only tested, and so is that a list's
-  pages and the replies to writes give nothing away. Nothing covers how long a reply takes.
+- That a list's pages and the replies to writes give nothing away is only tested.
 
 ## What's only tested
 - That the router finds a way when there is one. Its search is limited, and it can miss.
