@@ -1,0 +1,57 @@
+// What one member can use up, on the real server.
+import json
+import tasks
+import server/scenarios { Reply, TestClient, kill, start }
+import ./main { challenge, sign_up, with_server }
+
+with scenarios
+
+fn sign_up_rivals(count: Size) -> List<TestClient> { List.filled_by(count, i => sign_up("m{i}")) }
+
+fn challenge_rival(challenger: TestClient, number: Int) -> Reply {
+  challenger.post("/games", json.object().put("rival", "m{number}").put("size", "small").finish())
+}
+
+// Challenges the first `count` rivals, and returns the challenges' paths.
+fn challenge_rivals(challenger: TestClient, count: Size) -> List<Text> {
+  List.filled_by(count, i => {
+    made = challenge_rival(challenger, i)
+    expect made.status() == 201
+    "/games/{made.text_at("id")}"
+  })
+}
+
+fn has_too_many_challenges(reply: Reply) -> Bool {
+  reply.status() == 409 and reply.text_at("error") == "too_many_challenges"
+}
+
+test "a member can have 30 challenges waiting, and each answer frees a place" {
+  with_server(() => {
+    (cy, dee, rivals) = (sign_up("cy"), sign_up("dee"), sign_up_rivals(34))
+    paths = challenge_rivals(cy, 30)
+    expect has_too_many_challenges(challenge_rival(cy, 30))
+    expect rivals[30].get("/games").int_at("games.size") == 0
+    expect challenge_rival(cy, 0).text_at("error") == "already_challenged"
+    expect challenge(cy, each("cy", "nobody")).text_at("error") == "no_such_rival"
+    expect challenge(dee, "cy").status() == 201
+
+    expect rivals[0].post("{paths[0]}/accept", "").status() == 200
+    expect rivals[1].delete(paths[1]).status() == 204 and cy.delete(paths[2]).status() == 204
+    for number in 30..33 { expect challenge_rival(cy, number).status() == 201 }
+    expect has_too_many_challenges(challenge_rival(cy, 33))
+    kill()
+    start([])
+    expect has_too_many_challenges(challenge_rival(cy, 33))
+  })
+}
+
+test "when challenges race for the last place, just one gets it" {
+  set_time_limit(120s)
+  with_server(() => {
+    (cy, _) = (sign_up("cy"), sign_up_rivals(32))
+    _ = challenge_rivals(cy, 29)
+    replies = simulate(only: [], () => tasks.map_index(3, i => challenge_rival(cy, 29 + i)))
+    expect replies.count(has_too_many_challenges) == 2
+    expect cy.get("/games").int_at("games.size") == 30
+  })
+}
