@@ -1,4 +1,5 @@
-// Proves which of a member's four lists has each game. Nothing calls this code.
+// Proves which of a member's four lists has each game, and which games count as their unanswered
+// challenges. Nothing calls this code.
 part of state
 
 // A game is in just the list that it names to each player, and in none of anyone else's. Its
@@ -30,4 +31,11 @@ spec fn needs(game: Game, member_id: Str) -> Bool {
       game.player(turn.seat) == member_id and game.orders_of(turn.seat).moves.size == 0
     :finished | :resigned(_) => false
   }
+}
+
+pub fn only_my_unanswered_challenges_count(state: State, member_id: Str, id: Str) -> Bool {
+  claim result
+    == (state.games.row(id) is some(game) and game.phase is :invited and game.tin == member_id)
+
+  state.games.all_with_key(it => it.unanswered, member_id).keys().has(id)
 }

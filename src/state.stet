@@ -21,6 +21,7 @@ data GameIndexes {
   player_list: store.Index<(Text, Text)>,  // By player, and the `waiting_for` that they're shown.
   challenger: store.Index<Text>,
   waiting: store.Index<(Text, Text)>,  // Challenges that have no answer, by challenger and rival.
+  unanswered: store.Index<Text>,       // The same challenges, by challenger alone.
   due: store.Due,
 }
 
@@ -31,7 +32,11 @@ GameIndexes is store.Indexes<Text, Game> {
     @player_list.add((game.copper, game.waiting_for(:copper).name))
     @player_list.add((game.tin, game.waiting_for(:tin).name))
     @challenger.add(game.tin)
-    if game.phase is :invited { @waiting.add_unique((game.tin, game.copper)) }
+    if game.phase is :invited {
+      @waiting.add_unique((game.tin, game.copper))
+      @unanswered.add(game.tin)
+    }
+
     @due.add(game.due_at())
   }
 }
@@ -77,6 +82,16 @@ pub State is saved_state.Stored {
 
     kept_starts_level = tx.keeps_rule("a new game starts level", starts_level)
     proved require kept_starts_level
+
+    // Again only a new game is tested, since a member who had more before this rule keeps them.
+    few_waiting = games.all_changes(before.games, (_, was, now) => match (was, now) {
+      (none, some(game)) => games.count_by(it => it.unanswered, game.tin) <= 30
+      else => true
+    })
+
+    kept_few_waiting =
+      tx.keeps_rule("no new challenge leaves its sender with over 30 waiting", few_waiting)
+    proved require kept_few_waiting
 
     on_record = games.all_changes(before.games, (_, was, now) => match (was, now) {
       (some(game), some(next)) => next.copper == game.copper

@@ -235,6 +235,23 @@ test "without a move, neither the copper nor a held route changes" {
   expect not is_allowed(each("ann", "bo"), two_lanes(), next)
 }
 
+// Bo has this many challenges waiting.
+fn with_challenges(count: Size) -> State {
+  var state = State {}
+  board = invited().board
+  for i in 0..count { state.games.insert("{i}", Game("rival {i}", "bo", board)) }
+  state
+}
+
+test "no new challenge leaves its sender with more than 30 waiting" {
+  (count, challenger) = (each(29, 30, 40), each("bo", "rival 0"))
+  before = with_challenges(count)
+  var after = copy before, tx = saved_state.fake_tx(challenger, Moment.epoch())
+  after.games.insert("new", Game("ann", challenger, invited().board))
+  saved_state.run_rules(before, after, edit tx)
+  expect (tx.broken_rule is none) == (count < 30 or challenger != "bo")
+}
+
 test "a member can start 2,000 games, and can still be challenged after that" {
   var state = State {}, bo = saved_state.fake_tx("bo", Moment.epoch())
   board = invited().board
