@@ -32,6 +32,8 @@
 17. A challenge that needs my answer, or a turn of mine for which I have no order waiting, is always
     under `you`.
 18. An overdue turn never fails inside the service, if its player has no orders waiting.
+19. No new challenge leaves its sender with more than 30 waiting.
+20. Every account and game that an earlier version saved still works.
 
 ## Other rules
 - No held route of a new board is padded to even the scores. None could be made cheaper with all the
@@ -46,7 +48,7 @@
   with every other held route left as it is.
 - A move may lengthen a rival's held route without laying copper on it, if the mover's new held
   route wants the same points.
-- Only sign-ups, logins and started games are rationed.
+- Only sign-ups, logins, waiting challenges and started games are rationed.
 - Once a player has finished all their pairs, the other takes every turn.
 - On an overdue turn, the service plays the player's first order. If the board refuses it, that
   pair's orders are dropped, and the next is tried. With none left, it advances their first
@@ -75,4 +77,5 @@
   or withdrawn, and a member can have only one waiting for each rival.
 - A name belongs to whoever signs up with it first. Nothing verifies one, even an email address.
 - A member can start 2,000 games. Challenges that were called off don't count.
+- `too_many_challenges` comes after every other refusal of a challenge.
 - Accounts, and games that have started, are never deleted.

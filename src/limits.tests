@@ -2,7 +2,7 @@
 import json
 import tasks
 import server/scenarios { Reply, TestClient, kill, start }
-import ./main { challenge, sign_up, with_server }
+import ./main { challenge, log_in, sign_up, with_data_before_limits, with_server }
 
 with scenarios
 
@@ -53,5 +53,20 @@ test "when challenges race for the last place, just one gets it" {
     replies = simulate(only: [], () => tasks.map_index(3, i => challenge_rival(cy, 29 + i)))
     expect replies.count(has_too_many_challenges) == 2
     expect cy.get("/games").int_at("games.size") == 30
+  })
+}
+
+test "a member who already had more than 30 waiting keeps them, and sends none until under 30" {
+  with_data_before_limits(() => {
+    cy = log_in("cy")
+    listed = cy.get("/games?waiting_for=rival")
+    expect listed.int_at("games.size") == 32
+    for i in 0..3 {
+      expect has_too_many_challenges(challenge(cy, "bo"))
+      rival = log_in(listed.text_at("games.{i}.copper.name"))
+      expect rival.post("/games/{listed.text_at("games.{i}.id")}/accept", "").status() == 200
+    }
+
+    expect challenge(cy, "bo").status() == 201 and has_too_many_challenges(challenge(cy, "ann"))
   })
 }

@@ -400,6 +400,24 @@ test "a game that was saved before there were orders opens as it was, and can ha
   })
 }
 
+// The last version with no limit on waiting challenges saved this data, in a scene.
+// - Cy has challenged m0 to m31, and none has answered.
+pub fn with_data_before_limits(scenario: fn()) {
+  scenarios.run(
+    main,
+    files: [
+      ("data/state.0", unlimited_empty_log),
+      ("data/state.1", unlimited_log),
+      ("data/state.end", unlimited_log_end),
+    ],
+    scenario,
+  )
+}
+
+const unlimited_empty_log: [u8] = embed "before_limits/state.0"
+const unlimited_log: [u8] = embed "before_limits/state.1"
+const unlimited_log_end: [u8] = embed "before_limits/state.end"
+
 test "a week's outage costs one turn, and the next player gets a whole day" {
   with_server(() => {
     Duel { bo, path, .. } = start_duel()

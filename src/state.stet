@@ -15,6 +15,7 @@ import ./pair { Pair, Seat }
 import ./score
 
 const max_challenges = 2_000
+const max_unanswered = 30
 
 data GameIndexes {
   player: store.Index<Text>,
@@ -241,6 +242,13 @@ pub fn State.challenge(edit self, edit tx: Tx, rival_id: Str, take board: Board)
 
   if @games.count_by(it => it.challenger, tx.user_id) >= max_challenges {
     fail error.conflict("a member can start at most {max_challenges} games", code: "too_many_games")
+  }
+
+  if @games.count_by(it => it.unanswered, tx.user_id) >= max_unanswered {
+    fail error.conflict(
+      "a member can have at most {max_unanswered} challenges waiting",
+      code: "too_many_challenges",
+    )
   }
 
   @games.insert(id, game)

@@ -255,13 +255,20 @@ test "no new challenge leaves its sender with more than 30 waiting" {
 test "a member can start 2,000 games, and can still be challenged after that" {
   var state = State {}, bo = saved_state.fake_tx("bo", Moment.epoch())
   board = invited().board
-  for i in 1..2_000 { state.games.insert("{i}", Game("rival {i}", "bo", board)) }
+  started = after_turns(0)
+  for i in 1..2_000 { state.games.insert("{i}", started) }
   called_off = state.challenge(edit bo, "cy", board)
   state.call_off(bo, called_off.id)  // So this one doesn't count.
   _ = state.challenge(edit bo, "cy", board)
   expect state.challenge(edit bo, "ann", board) fails error.Error { status: 409, .. }
   var ann = saved_state.fake_tx("ann", Moment.epoch() + 1s)  // Ids come from the time.
   expect state.challenge(edit ann, "bo", board).seat == :tin
+}
+
+test "a member who is at both limits is told of the one on games" {
+  var state = with_challenges(2_000), bo = saved_state.fake_tx("bo", Moment.epoch())
+  expect state.challenge(edit bo, "ann", invited().board) fails e
+    and e.client_code() == "too_many_games"
 }
 
 test "every page but the last is full, even of long games on large boards" {
