@@ -45,6 +45,25 @@ test "a member can have 30 challenges waiting, and each answer frees a place" {
   })
 }
 
+test "a retry of the challenge that took the last place gets its first reply" {
+  with_server(() => {
+    (cy, _) = (sign_up("cy"), sign_up_rivals(30))
+    _ = challenge_rivals(cy, 29)
+    retrying = cy.with_header("idempotency-key", "k")
+    first = challenge_rival(retrying, 29)
+    expect first.status() == 201 and challenge_rival(retrying, 29).body == first.body
+  })
+}
+
+test "when challenges race for one rival, just one is made" {
+  with_server(() => {
+    (cy, _) = (sign_up("cy"), sign_up_rivals(1))
+    replies = simulate(only: [], () => tasks.map_index(2, _ => challenge_rival(cy, 0)))
+    [refused] = replies.filter(reply => reply.status() != 201) else panic("not just one was made")
+    expect refused.text_at("error") == "already_challenged"
+  })
+}
+
 test "when challenges race for the last place, just one gets it" {
   set_time_limit(120s)
   with_server(() => {

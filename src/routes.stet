@@ -30,19 +30,33 @@ pub fn add_routes(edit router: http.Router<Text>) {
 data Challenge is Json { rival: Text, size: BoardSize = :medium }
 
 fn challenge(caller: SignedIn<Text>, request: Request, wanted: Challenge) -> Response {
+  // Dealing takes longest, so a challenge is first tried without a board. A refusal is still sent
+  // from the change, so that a retry gets its first reply.
+  try_challenge(caller, wanted) catch refusal {
+    return database.write(request, caller, (_, _) => fail refusal)
+  }
+
   seed = Random.below(Int.max_value())
   board = request.compute(() => deal.deal(wanted.size, seed))
   database.write(request, caller, (state, tx) => {
-    // No name is verified here, and `by_name` would skip any that looks like an email address.
-    rival = tx.members.any_by_name(wanted.rival)
-      else fail error.new(422, "nobody has that name", code: "no_such_rival")
-    if rival.id == tx.user_id {
-      fail error.new(422, "you can't challenge yourself", code: "no_such_rival")
-    }
-
-    seated = state.challenge(edit tx, rival.id, board)
+    seated = state.challenge(edit tx, wanted.rival_id(tx.user_id, tx.members), board)
     Created(view(seated, tx.members)).respond()
   })
+}
+
+fn try_challenge(caller: SignedIn<Text>, wanted: Challenge) {
+  database.state().check_challenge(caller.id, wanted.rival_id(caller.id, database.members()))
+}
+
+fn Challenge.rival_id(self, member_id: Str, everyone: Members) -> Text {
+  // No name is verified here, and `by_name` would skip any that looks like an email address.
+  rival = everyone.any_by_name(@rival)
+    else fail error.new(422, "nobody has that name", code: "no_such_rival")
+  if rival.id == member_id {
+    fail error.new(422, "you can't challenge yourself", code: "no_such_rival")
+  }
+
+  rival.id
 }
 
 type PageSize = Int where 1 <= it <= 200

@@ -230,27 +230,31 @@ fn State.seated(self, member_id: Str, id: Str) -> Seated {
   Seated { id, seat: error.found(game.seat_of(member_id)), game }
 }
 
-pub fn State.challenge(edit self, edit tx: Tx, rival_id: Str, take board: Board) -> Seated {
-  require board.pairs.all(pair => pair.laid == 1)
-  require score.is_level(board)
-
-  id = tx.new_id()
-  game = Game(copper: rival_id, tin: tx.user_id, board: board)
-  if @games.has_conflict(id, game) {
+// Fails unless the member may send this challenge.
+pub fn State.check_challenge(self, member_id: Str, rival_id: Str) {
+  if @games.count_by(it => it.waiting, (member_id, rival_id)) > 0 {
     fail error.conflict("they haven't answered your last challenge", code: "already_challenged")
   }
 
-  if @games.count_by(it => it.challenger, tx.user_id) >= max_challenges {
+  if @games.count_by(it => it.challenger, member_id) >= max_challenges {
     fail error.conflict("a member can start at most {max_challenges} games", code: "too_many_games")
   }
 
-  if @games.count_by(it => it.unanswered, tx.user_id) >= max_unanswered {
+  if @games.count_by(it => it.unanswered, member_id) >= max_unanswered {
     fail error.conflict(
       "a member can have at most {max_unanswered} challenges waiting",
       code: "too_many_challenges",
     )
   }
+}
 
+pub fn State.challenge(edit self, edit tx: Tx, rival_id: Str, take board: Board) -> Seated {
+  require board.pairs.all(pair => pair.laid == 1)
+  require score.is_level(board)
+
+  @check_challenge(tx.user_id, rival_id)
+  id = tx.new_id()
+  game = Game(copper: rival_id, tin: tx.user_id, board: board)
   @games.insert(id, game)
   Seated { id, game, seat: :tin }
 }
