@@ -3,7 +3,8 @@ import json { Json }
 import tasks
 import server/scenarios { Reply, TestClient, day, kill, start, wait }
 import ./main {
-  Duel, challenge, challenge_ann, duel_between, log_in, sign_up, with_old_data, with_server,
+  Duel, challenge, challenge_ann, duel_between, log_in, sign_up, with_data_before_limits,
+  with_old_data, with_server,
 }
 import ./order_scenes { move_body, orders_body, start_duel }
 
@@ -98,16 +99,45 @@ test "an order covers its player's turn once that comes, and until it's used up"
   })
 }
 
-test "an order that the board would refuse covers a turn, but a dropped one doesn't" {
+test "a first order that would touch copper doesn't cover a turn, though it stays waiting" {
+  with_server(() => {
+    duel = start_duel()
+    (ann, preview) = (duel.ann, "{duel.path}/orders/preview")
+    _ = duel.play(ann, "C:w")
+    expect duel.leave(ann, "A:n", at_once: each(false, true)) == "rival"
+    expect duel.play(duel.bo, "D:sww") == "rival"
+    wait(1m)
+    expect duel.waits() == ["you", "rival"]
+    kill()
+    start([])
+    expect duel.waits() == ["you", "rival"]
+    expect ann.get(duel.path).int_at("orders.moves.size") == 1
+      and ann.get(duel.path).int_at("orders.dropped.size") == 0
+
+    expect waiting_for(ann.post(preview, orders_body(3, "A:w"))) == "orders"
+    expect duel.waits() == ["you", "rival"]
+    expect duel.leave(ann, "A:w") == "orders" and duel.waits() == ["orders", "rival"]
+  })
+}
+
+test "a later order that's blocked counts only once it's the first, and a dropped one doesn't" {
   with_server(() => {
     duel = start_duel()
     _ = duel.play(duel.ann, "C:w")
-    _ = duel.leave(duel.ann, "A:n", at_once: each(false, true))
+    _ = duel.leave(duel.ann, "B:e A:n")
     _ = duel.play(duel.bo, "D:sww")
-    wait(1m)
     expect duel.waits() == ["orders", "rival"]
-    wait(day)
-    _ = duel.play(duel.bo, "D:nn")
+    wait(day + 1m)
+    expect duel.ann.get(duel.path).json_at("moves.2.by_order") == "true"
+    _ = duel.play(duel.bo, "E:s")
+    expect duel.waits() == ["you", "rival"]
+
+    wait(day + 1m)
+    game = duel.ann.get(duel.path)
+    expect game.text_at("orders.dropped.0.error") == "touches_copper"
+    expect game.json_at("moves.4.by_service") == "true"
+      and game.json_at("moves.4.by_order") == "false"
+    _ = duel.play(duel.bo, "E:s")
     expect duel.ann.get(duel.path).int_at("orders.dropped.size") == 1
       and duel.waits() == ["you", "rival"]
   })
@@ -230,6 +260,13 @@ test "games that were saved before there were lists are in the right ones" {
   with_old_data(() => {
     expect checked_lists(log_in("ann")).map(game => game.waiting_for[..]) == ["you", "rival"]
     expect checked_lists(log_in("bo")).map(game => game.waiting_for[..]) == ["rival", "you"]
+  })
+}
+
+test "a game that was saved with its first order blocked is under `you`" {
+  with_data_before_limits(() => {
+    expect checked_lists(log_in("ann")).map(game => game.waiting_for[..]) == ["you"]
+    expect checked_lists(log_in("bo")).map(game => game.waiting_for[..]) == ["rival"]
   })
 }
 
