@@ -24,6 +24,21 @@ pub fn no_game_that_needs_me_is_missed(state: State, member_id: Str, id: Str) ->
   state.list_of(member_id, :you).reversed().keys().has(id)
 }
 
+// This doesn't call it either, but asks the board what the first order would really get.
+pub fn no_blocked_order_hides_a_game(state: State, id: Str) -> Bool {
+  claim result
+
+  game = state.games.get(id) else return true
+  :playing(turn) = game.phase else return true
+  first = game.orders_of(turn.seat).moves.first() else return true
+  _ = game.board.after(turn.seat, first) catch why {
+    return why != :touches_copper
+      or state.list_of(game.player(turn.seat), :you).reversed().keys().has(id)
+  }
+
+  true
+}
+
 spec fn needs(game: Game, member_id: Str) -> Bool {
   match game.phase {
     :invited => game.copper == member_id

@@ -1,7 +1,7 @@
 // Random games with orders, against a plain model of them. The model only asks a board whether it
 // takes a move, and plays each one by hand, in a game that has no orders.
 import random { Rng }
-import ./board { Board, Move }
+import ./board { Board, Move, Refusal }
 import ./deal
 import ./game { Game, WaitingFor }
 import ./grid { Point, Step }
@@ -100,8 +100,16 @@ fn Model.check(self, real: Game) {
 
 fn Model.waiting_for(self, seat: Seat) -> WaitingFor {
   :playing(turn) = @game.phase else return :nobody
-  is_covered = @sheets[Int(seat)].notes.size > 0
-  if turn.seat != seat { :rival } else if is_covered { :orders } else { :you }
+  if turn.seat != seat { return :rival }
+  is_covered = @sheets[Int(seat)].notes.size > 0 and @first_refusal(seat) != :touches_copper
+  if is_covered { :orders } else { :you }
+}
+
+// What the player's first order would get, if there is one and the board refuses it.
+fn Model.first_refusal(self, seat: Seat) -> Refusal? {
+  first = try @sheets[Int(seat)].notes.first()
+  _ = @game.board.after(seat, first.move) catch why { return why }
+  none
 }
 
 fn open_pairs(board: Board, seat: Seat) -> List<Int> {
@@ -155,6 +163,10 @@ fn play_out(seed: Int) -> Set<Text> {
 
     if real.turn_number() > number { continue }
 
+    if model.first_refusal(turn.seat) is some(why) {
+      met.add("{why} shows {real.waiting_for(turn.seat)}")
+    }
+
     expect real.due_at() == turn.ends
     if rng.chance(0.5) {
       real.play_overdue_turn(turn.ends)
@@ -181,5 +193,12 @@ test "orders go as the model says, from where they were meant to, and reserve no
 test "those games play orders at once, hold them back and drop them" {
   var met = Set<Text>()
   for seed in 0..60 { met.add_all(play_out(seed)) }
-  expect met == Set<Text>.of(["at once", "held back", "touches_copper", "no_way_to_finish"])
+  expect met == Set<Text>.of([
+    "at once",
+    "held back",
+    "touches_copper",
+    "no_way_to_finish",
+    "touches_copper shows you",
+    "no_way_to_finish shows orders",
+  ])
 }

@@ -297,7 +297,8 @@ test "an order follows at once if the rival's move leaves its player's routes al
 
 test "an order is held back for the day if the rival reroutes its player, or blocks it" {
   with_server(() => {
-    (orders, move, lost) = each(("B:e", "F:w", ""), ("C:see B:e", "D:nnn", "C:see"))
+    (orders, move, lost, waiting_for) =
+      each(("B:e", "F:w", "", "orders"), ("C:see B:e", "D:nnn", "C:see", "you"))
     duel = start_duel()
     _ = duel.play(duel.ann, "C:w")
     before = duel.leave(duel.ann, orders, at_once: true)
@@ -305,7 +306,7 @@ test "an order is held back for the day if the rival reroutes its player, or blo
     expect (after.pairs[..3] != before.pairs[..3]) == lost.is_empty()
     wait(day - 1m)
     expect duel.seen_by(duel.ann)
-      == Shown { ..after, you: "copper", waiting_for: "orders", orders: before.orders }
+      == Shown { ..after, you: "copper", waiting_for, orders: before.orders }
     wait(2m)
     game = duel.seen_by(duel.ann)
     expect game.record() == "C:w {move} B:e!"

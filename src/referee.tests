@@ -132,8 +132,17 @@ fn check_waiting_for(game: Shown) {
     ("finished" | "resigned", _, _) => "nobody"
     (_, false, _) => "rival"
     (_, true, 0) => "you"
-    (_, true, _) => "orders"
+    (_, true, _) => if game.foul_of(game.orders.moves[0]) == "touches_copper" {
+      "you"
+    } else {
+      "orders"
+    }
   }
+}
+
+fn Shown.foul_of(self, order: ShownOrder) -> Text? {
+  pair = @pairs.first_where(pair => pair.name == order.pair) else panic("an order has no pair")
+  @foul(@you, pair, order.steps)
 }
 
 fn check_pair(game: Shown, pair: ShownPair) {
