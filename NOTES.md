@@ -1,9 +1,7 @@
 # Notes
 
 ## Open questions
-- Should `waiting_for` show `orders` when it's my rival's turn, and their order is waiting to cover it?
-  The ticket can be read that way, but rule 13 forbids it. So it shows `rival`, and `orders` always
-  means my own, on my own turn.
+None.
 
 ## Rules that must always hold
 1. Tracks of different pairs never touch on the same side, and a hole occupies both sides.
@@ -29,8 +27,8 @@
     never stalls a game.
 16. Each of my games is in exactly one of the four lists, which is the one that its `waiting_for`
     names to me.
-17. A challenge that needs my answer, or a turn of mine for which I have no order waiting, is always
-    under `you`.
+17. A challenge that needs my answer is always under `you`. So is my turn, whenever I have no order
+    waiting, or my first would touch copper.
 18. An overdue turn never fails inside the service, if its player has no orders waiting.
 19. No new challenge leaves its sender with more than 30 waiting.
 20. Every account and game that an earlier version saved still works.
@@ -64,7 +62,8 @@
 - `at_once` is shown as true only while an order is waiting. An empty list also clears `dropped`.
 - A preview of orders shows them as `orders`, as if they had been left. Its turn, status and `moves`
   are those of the game as it stands.
-- A preview's `waiting_for` goes by the turn and the orders that it shows.
+- A preview's `waiting_for` goes by the turn and the orders that it shows. Previewed orders are
+  judged on the board as it stands, and not on the one that they'd leave.
 - An empty `?waiting_for=` is an unknown value, and gets 400.
 - A held route is the cheapest that the service found, and doesn't aim for the twins' bonus. Both
   players see all of them.

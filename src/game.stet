@@ -67,11 +67,14 @@ pub fn Game.turn_number(self) -> Int { @history.size + 1 }
 pub fn Game.is_over(self) -> Bool { @phase is :finished | :resigned(_) }
 
 // What the game is waiting for, as this player sees it. Their rival's orders are secret, so a turn
-// that those will cover still waits for `rival`.
+// that those will cover still waits for `rival`. Every change to a game calls this, for the lists,
+// so it doesn't ask the router whether an order leaves a way to finish.
 pub fn Game.waiting_for(self, you: Seat) -> WaitingFor {
   spec is_awaited =
     (@phase is :invited and you == :copper) or (@phase is :playing(turn) and turn.seat == you)
-  spec is_covered = @phase is :playing(_) and @orders_of(you).moves.size > 0
+  spec is_covered = @phase is :playing(_)
+    and @orders_of(you).moves.size > 0
+    and not @board.is_blocked(you, @orders_of(you).moves[0])
   claim (result == :you) == (is_awaited and not is_covered)
   claim (result == :orders) == (is_awaited and is_covered)
   claim (result == :nobody) == (@phase is :finished | :resigned(_))
@@ -79,7 +82,10 @@ pub fn Game.waiting_for(self, you: Seat) -> WaitingFor {
   match @phase {
     :invited => if you == :copper { :you } else { :rival }
     :playing(turn) if turn.seat != you => :rival
-    :playing(_) => if @orders_of(you).moves.is_empty() { :you } else { :orders }
+    :playing(_) => {
+      first = @orders_of(you).moves.first() else return :you
+      if @board.is_blocked(you, first) { :you } else { :orders }
+    }
     :finished | :resigned(_) => :nobody
   }
 }

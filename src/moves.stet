@@ -28,14 +28,31 @@ pub fn Board.after(self, seat: Seat, move: Move) -> Board {
     not @may_lay(seat, move) or @is_impossible(move)
   }
 
+  claim (fails Refusal.touches_copper) == @is_blocked(seat, move)
+
+  pair = @pair_for(seat, move)
+  var next = if pair.holds(move.steps) { copy self } else { @rerouted_for(move) }
+  next.pairs[move.pair].laid += move.steps.size
+  next
+}
+
+// Whether `after` would refuse the move with `touches_copper`. This needs no search.
+pub fn Board.is_blocked(self, seat: Seat, move: Move) -> Bool {
+  claim never panics
+
+  pair = @pair_for(seat, move) catch _ { return false }
+  if pair.holds(move.steps) { return false }
+  _ = @job_after(move) catch why { return why == :touches_copper }
+  false
+}
+
+// The pair that the move is on. This fails unless it's one turn's work for that player.
+fn Board.pair_for(self, seat: Seat, move: Move) -> read Pair {
   pair = @pairs.get(move.pair) else fail Refusal.not_your_pair
   if pair.owner != seat { fail Refusal.not_your_pair }
   if pair.is_finished() { fail Refusal.pair_is_finished }
   if not is_one_turn(move.steps) { fail Refusal.not_one_turn }
-
-  var next = if pair.holds(move.steps) { copy self } else { @rerouted_for(move) }
-  next.pairs[move.pair].laid += move.steps.size
-  next
+  pair
 }
 
 pub spec fn Board.may_lay(self, seat: Seat, move: Move) -> Bool {

@@ -385,6 +385,9 @@ test "a rival's replies are the same up to the reply to his move, though an orde
       replies = snoop(duel, "D:nnn")
       wait(1s)
       expect duel.seen_by(bo).moves.size == if has_orders { 3 } else { 2 }
+
+      // So that this game isn't in the next one's `you` list.
+      _ = bo.post("{duel.path}/resign", "")
       replies.map(reply => without_id_or_times(reply.body))
     })
 
