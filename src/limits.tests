@@ -1,8 +1,9 @@
 // What one member can use up, on the real server.
 import json
 import tasks
-import server/scenarios { Reply, TestClient, kill, start }
-import ./main { challenge, log_in, sign_up, with_data_before_limits, with_server }
+import server/scenarios { Reply, TestClient, day, kill, start, wait }
+import ./order_scenes { move_body, orders_body, start_duel }
+import ./main { Duel, challenge, log_in, sign_up, with_data_before_limits, with_server }
 
 with scenarios
 
@@ -87,5 +88,37 @@ test "a member who already had more than 30 waiting keeps them, and sends none u
     }
 
     expect challenge(cy, "bo").status() == 201 and has_too_many_challenges(challenge(cy, "ann"))
+  })
+}
+
+fn with_key(member: TestClient, number: Int) -> TestClient {
+  member.with_header("idempotency-key", "key {number}")
+}
+
+test "a member can make 5,000 writes under new keys in a day, and can retry them after that" {
+  set_time_limit(5m)
+  with_server(() => {
+    Duel { ann, bo, path } = start_duel()
+    (orders, empty) = ("{path}/orders", orders_body(1, ""))
+    first = with_key(bo, 0).put(orders, empty)
+    for number in 1..5_000 {
+      expect with_key(bo, number).put(orders, empty).status() == 200
+    }
+
+    refused = with_key(bo, 5_000).put(orders, orders_body(1, "D:n"))
+    expect refused.status() == 429 and refused.text_at("error") == "too_many"
+    expect bo.get(path).body == first.body
+    expect bo.put(orders, orders_body(1, "D:n")).status() == 200
+    expect with_key(bo, 0).put(orders, empty).body == first.body
+    moved = with_key(ann, 0).post("{path}/moves", move_body(1, "A:w"))
+    expect moved.status() == 200
+    expect with_key(ann, 0).post("{path}/moves", move_body(1, "A:w")).body == moved.body
+
+    kill()
+    start([])
+    wait(day - 1h)
+    expect challenge(with_key(bo, 5_000), "ann").status() == 429
+    wait(1h + 1m)
+    expect challenge(with_key(bo, 5_000), "ann").status() == 201
   })
 }

@@ -1,5 +1,5 @@
-// Runs the built server in little memory, and checks that a crowd of members who use up all that
-// they may doesn't spoil two others' games.
+// Runs the built server in little memory, and checks that members who use up all that they may, of
+// challenges or of idempotency keys, don't spoil other people's games.
 import exec
 import json { Json }
 import settings
@@ -86,4 +86,33 @@ fn crowd_challenges_itself() {
   }
 }
 
-fn main() { with_server("64M", crowd_challenges_itself) }
+fn write(member: web.Client, method: Literal, path: Url, body: Str, key: Str) -> web.Response {
+  request = web.Request { method, body: :json(body), headers: [("idempotency-key", key)] }
+  :response(reply) = member.send(path, request) else panic("a write got no reply")
+  reply
+}
+
+fn one_member_uses_every_key() {
+  (ann, bo, cy) = (enter("/join", "ann"), enter("/join", "bo"), enter("/join", "cy"))
+  (game, cys) = (start_game(ann, bo), start_game(ann, cy))
+  orders: Url = "/games/{cys.id}/orders"
+  empty = `{"turn":1,"moves":[]}`
+  first = write(cy, "PUT", orders, empty, "0")
+  for key in 1..=5_000 {
+    status = write(cy, "PUT", orders, empty, "{key}").status
+    if status != (if key < 5_000 { 200 } else { 429 }) { panic("key {key} got {status}") }
+  }
+
+  if write(cy, "PUT", orders, empty, "0").text() != first.text() { panic("Cy's reply is lost") }
+  _ = cy.request(orders, web.Request { method: "PUT", body: :json(empty) })
+
+  move = json.encode(game.first_move())
+  replies = List.filled_by(2, _ => write(ann, "POST", "/games/{game.id}/moves", move, "0"))
+  if replies[0].status != 200 { panic("Ann's move got {replies[0].status}") }
+  if replies[1].text() != replies[0].text() { panic("Ann's reply is lost") }
+}
+
+fn main() {
+  with_server("256M", one_member_uses_every_key)
+  with_server("64M", crowd_challenges_itself)
+}
