@@ -1,7 +1,9 @@
 # Notes
 
 ## Open questions
-None.
+- Should stored replies move to disk, or be limited by their size? The limit of 5,000 keys counts
+  writes, and a reply grows with its game. With 256 MB, one member's 5,000 in a large game of 150
+  moves still got another's retry `already_done`. For now, README.md says how much memory that takes.
 
 ## Rules that must always hold
 1. Tracks of different pairs never touch on the same side, and a hole occupies both sides.
@@ -46,7 +48,10 @@ None.
   with every other held route left as it is.
 - A move may lengthen a rival's held route without laying copper on it, if the mover's new held
   route wants the same points.
-- Only sign-ups, logins, waiting challenges and started games are rationed.
+- Only sign-ups, logins, waiting challenges, started games and idempotency keys are rationed.
+- A key counts for 24 hours from its write, and not by the calendar. A refused write uses no key.
+- Past the limit on keys, a move or orders may still get their 404, or a move its 422, before the
+  429. Signing up and logging in or out use no key.
 - Once a player has finished all their pairs, the other takes every turn.
 - On an overdue turn, the service plays the player's first order. If the board refuses it, that
   pair's orders are dropped, and the next is tried. With none left, it advances their first
