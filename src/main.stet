@@ -26,8 +26,12 @@ fn sign_in(request: http.SignInRequest) -> auth.SignIn<Text> {
   members.identify_caller(request, database.members())
 }
 
-// Each idempotency key holds a whole game's reply in memory for a day.
-const store_options = saved_state.Options { max_idempotency_keys_per_caller: 5_000 }
+const store_options = saved_state.Options {
+  members: members.Options { idle_timeout: 24h * 30, lifetime: 24h * 365 },
+
+  // Each key holds a whole game's reply in memory for a day.
+  max_idempotency_keys_per_caller: 5_000,
+}
 
 // HOSTS lists the names that the server answers to, and DATA is the folder for its data.
 fn main() {
