@@ -51,7 +51,7 @@
 - Only sign-ups, logins, waiting challenges, started games and idempotency keys are rationed.
 - A key counts for 24 hours from its write, and not by the calendar. A refused write uses no key.
 - Past the limit on keys, a move or orders may still get their 404, or a move its 422, before the
-  429. Signing up and logging in or out use no key.
+  429. Signing up, logging in or out and changing a password use no key.
 - Once a player has finished all their pairs, the other takes every turn.
 - On an overdue turn, the service plays the player's first order. If the board refuses it, that
   pair's orders are dropped, and the next is tried. With none left, it advances their first
@@ -82,4 +82,6 @@
 - A name belongs to whoever signs up with it first. Nothing verifies one, even an email address.
 - A member can start 2,000 games. Challenges that were called off don't count.
 - `too_many_challenges` comes after every other refusal of a challenge.
+- A password can't be the member's own name, at sign-up or later. It can be the same as the old one.
+  If both passwords are bad, the new one's 400 comes before the old one's 403.
 - Accounts, and games that have started, are never deleted.

@@ -1,6 +1,9 @@
 // Names, logins and passwords, as members meet them on the real server.
-import server/scenarios { TestClient, anonymous, day, kill, start, wait }
-import ./main { log_in, sign_up, with_data_before_limits, with_server }
+import json
+import tasks
+import server/scenarios { Reply, TestClient, anonymous, as_user, day, kill, start, wait }
+import ./main { challenge, log_in, sign_up, with_data_before_limits, with_server }
+import ./order_scenes { is_refused }
 
 with scenarios
 
@@ -46,5 +49,96 @@ test "a login from before they lasted a year still works" {
   with_data_before_limits(() => {
     bo = anonymous().with_header("authorization", "Bearer [REDACTED]")
     expect bo.get("/games").text_at("games.0.tin.name") == "bo"
+  })
+}
+
+fn credentials(name: Str, password: Str) -> Text {
+  json.object().put("name", name).put("password", password).finish()
+}
+
+fn change_password(member: TestClient, from: Str, to: Str) -> Reply {
+  member.post("/password", json.object().put("old_password", from).put("password", to).finish())
+}
+
+fn logs_in(name: Str, password: Str) -> Bool {
+  anonymous().post("/login", credentials(name, password)).status() == 200
+}
+
+test "a new password ends all of that member's logins and begins one, unless it's refused" {
+  with_server(() => {
+    (ann, spare, bo) = (sign_up("ann"), log_in("ann"), sign_up("bo"))
+    id = challenge(bo, "ann").text_at("id")
+    expect is_refused(
+      change_password(ann, each("wrong", ""), "a new password"),
+      403,
+      "bad_password",
+    )
+    expect is_refused(change_password(ann, "ann password", "short"), 400, "bad_password")
+    expect change_password(anonymous(), "ann password", "a new password").status() == 401
+    expect list_status(ann) == 200 and list_status(spare) == 200 and logs_in("ann", "ann password")
+
+    changed = change_password(ann, "ann password", "a new password")
+    expect changed.status() == 200
+    if each(false, true) {
+      kill()
+      start([])
+    }
+
+    expect list_status(ann) == 401 and list_status(spare) == 401 and list_status(bo) == 200
+    expect as_user("ann").with_login(changed).get("/games").text_at("games.0.id") == id
+    expect not logs_in("ann", "ann password") and logs_in("ann", "a new password")
+  })
+}
+
+test "a new password is refused just if sign-up would refuse it" {
+  with_server(() => {
+    for (name, password, status) in [
+      ("ann", "7 chars", 400),
+      ("bo", "iloveyou", 400),
+      ("Cy Robertson", " cy ROBERTSON ", 400),
+      ("José García", "jose\u{301} garci\u{301}a", 400),
+      ("Eva Straße", "EVA STRASSE", 400),
+      ("İpek Işık", "ipek işik", 400),
+      ("Dee Robertson", "Dee Robertson!", 200),
+      ("fay", "has a \u{0} in it", 200),
+    ] {
+      expect anonymous().post("/join", credentials(name, password)).status() == status
+      other = if status == 200 { "{name} 2" } else { name }
+      member =
+        as_user(name).with_login(anonymous().post("/join", credentials(other, "the first one")))
+      reply = change_password(member, "the first one", password)
+      expect reply.status() == status
+      if status == 400 {
+        expect reply.text_at("error") == "bad_password" and list_status(member) == 200
+      }
+    }
+  })
+}
+
+test "when two logins change the password at once, just one succeeds, and only its token works" {
+  with_server(() => {
+    logins = [sign_up("ann"), log_in("ann")]
+    replies = simulate(
+      only: [],
+      () => tasks.map_index(2, i => change_password(logins[i], "ann password", "new password {i}")),
+    )
+
+    expect replies.count(reply => reply.status() == 200) == 1
+    for i, reply in replies {
+      expect list_status(logins[i]) == 401
+      expect logs_in("ann", "new password {i}") == (reply.status() == 200)
+      if reply.status() == 200 { expect list_status(as_user("ann").with_login(reply)) == 200 }
+    }
+  })
+}
+
+test "whatever fails, the old logins end just if the password has changed" {
+  with_server(() => {
+    (ann, spare) = (sign_up("ann"), log_in("ann"))
+    reply = simulate(() => change_password(ann, "ann password", "a new password"))
+    is_changed = logs_in("ann", "a new password")
+    if reply.end is :status(200) { expect is_changed }
+    expect logs_in("ann", "ann password") != is_changed
+    expect list_status(spare) == if is_changed { 401 } else { 200 }
   })
 }

@@ -513,16 +513,23 @@ test "a stranger can't tell that two members have a game" {
     })
 
     _ = challenge(cy, "bo")
+    _ = cy.post("/password", "old_password=bo+password&password=another+password", :form)
     worlds.also_get([
       "/games?limit=1", "/games?waiting_for=you", "/games?waiting_for=rival&limit=1",
     ])
   })
 }
 
+// Changes a member's password to what it was, and returns their new login.
+fn renew_password(member: TestClient, name: Str) -> TestClient {
+  body = "old_password={name}+password&password={name}+password"
+  as_user(name).with_login(member.post("/password", body, :form))
+}
+
 // A customer is two members, who have a game under way and a challenge waiting. Every customer has
 // to send the same requests, whatever their board, so the moves are holes at pads.
 fn set_up_customer(name: Str) -> Customer {
-  (host, rival) = (sign_up(name), sign_up("{name}rival"))
+  (host, rival) = (renew_password(sign_up(name), name), sign_up("{name}rival"))
   path = "/games/{challenge(rival, name).text_at("id")}"
   _ = host.post("{path}/accept", "")
   _ = host.post("{path}/preview", move_body(1, "A", `["drill"]`))

@@ -64,7 +64,7 @@ fn Duel.play(self, player: TestClient, text: Str) -> Shown {
   shown(player.post("{@path}/moves", move_body(player.get(@path).int_at("turn.number"), text)))
 }
 
-fn is_refused(reply: Reply, status: Int, code: Str) -> Bool {
+pub fn is_refused(reply: Reply, status: Int, code: Str) -> Bool {
   reply.status() == status and reply.text_at("error") == code
 }
 
@@ -362,6 +362,7 @@ test "a rival can't tell that there are orders, even once they've been held back
     _ = duel.play(duel.ann, "C:w")
     _ = worlds.secretly(owner: duel.ann, outsiders: [duel.bo], () => plot(duel, orders))
     _ = snoop(duel, move)
+    _ = duel.bo.post("/password", "old_password=ann+password&password=another+password", :form)
     worlds.also_get(["/games?waiting_for=rival", "/games?waiting_for=orders"])
     wait(1m)
   })
