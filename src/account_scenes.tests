@@ -142,3 +142,34 @@ test "whatever fails, the old logins end just if the password has changed" {
     expect list_status(spare) == if is_changed { 401 } else { 200 }
   })
 }
+
+fn join_as(name: Str) -> Reply {
+  anonymous().post("/join", credentials(name, "a long password"))
+}
+
+test "a name that could pass for another is refused, and names in one script aren't" {
+  with_server(() => {
+    ann = sign_up("ann")
+    for name in ["Анна", "Иван2", "李明", "José", "Ann Lee", "ann@lab"] {
+      expect join_as(name).text_at("name") == name and challenge(ann, name).status() == 201
+    }
+
+    for name in ["\u{430}nn", "b\u{3bf}", "\u{ff41}nn", "Ann  Lee"] {
+      expect is_refused(join_as(name), 400, "bad_name")
+      expect is_refused(challenge(ann, name), 422, "no_such_rival")
+    }
+  })
+}
+
+test "a member who already had such a name keeps it" {
+  with_data_before_limits(() => {
+    name = each("\u{430}nn", "\u{ff41}nn", "Ann  Lee")
+    login = anonymous().post("/login", credentials(name, "a long password"))
+    made = challenge(log_in("bo"), name)
+    expect made.text_at("copper.name") == name
+    member = as_user("member").with_login(login)
+    expect member.post("/games/{made.text_at("id")}/accept", "").status() == 200
+    expect change_password(member, "a long password", "a new password").status() == 200
+    expect is_refused(join_as(name), 400, "bad_name")
+  })
+}

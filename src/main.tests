@@ -403,6 +403,7 @@ test "a game that was saved before there were orders opens as it was, and can ha
 // The last version with no limit on waiting challenges saved this data, in a scene.
 // - Cy has challenged m0 to m31, and none has answered.
 // - It's Ann's turn against Bo, who has laid copper across her one order. He is logged in.
+// - Three members have names that pass for `ann` or `Ann Lee`.
 pub fn with_data_before_limits(scenario: fn()) {
   scenarios.run(
     main,
