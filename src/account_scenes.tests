@@ -173,3 +173,31 @@ test "a member who already had such a name keeps it" {
     expect is_refused(join_as(name), 400, "bad_name")
   })
 }
+
+// Each kind of character that the rule names, with both ends of each range and their neighbors.
+const latin = "AZazm"
+const greek_or_cyrillic = "\u{370}\u{3bf}\u{430}\u{52f}"
+const full_width = "\u{ff01}\u{ff41}\u{ff5e}"
+const harmless = "@[`\{7é李\u{36f}\u{531}\u{fefc}\u{ff5f}"
+
+test "any two characters, side by side or apart, are refused just as README.md says" {
+  set_time_limit(120s)
+  characters = (latin + greek_or_cyrillic + full_width + harmless + " ").chars.map(it => "{it}")
+  first = each(characters)
+  with_server(() => {
+    for number, second in characters {
+      for between in ["", "-"] {
+        // The digits make each name a new one, and keep a space from either end.
+        name = "{number}{first}{between}{second}0"
+        kinds = [latin, greek_or_cyrillic, full_width].map(
+          it => it.contains(first) or it.contains(second)
+        )
+        if (kinds[0] and kinds[1]) or kinds[2] or first + between + second == "  " {
+          expect is_refused(join_as(name), 400, "bad_name")
+        } else {
+          expect join_as(name).status() == 200
+        }
+      }
+    }
+  })
+}
