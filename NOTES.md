@@ -80,6 +80,7 @@
 - Anyone can sign up, and challenge any other member by name. A challenge waits until it's answered
   or withdrawn, and a member can have only one waiting for each rival.
 - A name belongs to whoever signs up with it first. Nothing verifies one, even an email address.
+- A name that could pass for another gets `bad_name` even if an older account has it, and not `taken`.
 - A member can start 2,000 games. Challenges that were called off don't count.
 - `too_many_challenges` comes after every other refusal of a challenge.
 - A password can't be the member's own name, at sign-up or later. It can be the same as the old one.

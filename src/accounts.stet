@@ -20,6 +20,10 @@ pub fn add_routes(edit router: http.Router<Text>) {
 
 // server/members limits the rate of these two itself.
 fn join(_: Anyone<NoLimit>, request: Request) -> Response {
+  if could_pass_for_another(members.login_in(request, "name").name) {
+    fail error.bad_request("that name could pass for another", code: "bad_name")
+  }
+
   members.sign_up_by_name(request, database)
 }
 
@@ -29,6 +33,13 @@ fn log_in(_: Anyone<NoLimit>, request: Request) -> Response {
 
 fn log_out(caller: SignedIn<Text>, request: Request) -> Response {
   members.log_out(request, caller, database)
+}
+
+fn could_pass_for_another(name: Str) -> Bool {
+  has_latin = name.chars.any(c => c is 'A'..='Z' | 'a'..='z')
+  has_greek_or_cyrillic = name.chars.any(c => c is '\u{370}'..='\u{52f}')
+  has_full_width = name.chars.any(c => c is '\u{ff01}'..='\u{ff5e}')
+  (has_latin and has_greek_or_cyrillic) or has_full_width or name.contains("  ")
 }
 
 // This ends all of the member's logins, and replies with a new one.
