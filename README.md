@@ -35,9 +35,8 @@ Here A is finished, and B has passed under it and has four steps to go:
      4 ·  ·  ╰╌╌b  ·     4 ·  ·  ·  ·  ·
 
 ## Running it
-The service is meant for a lab's own members. Few requests are rationed, so one member can use up
-much of its memory. Repeated challenges or orders under idempotency keys can fill half of it for a
-day.
+The service is meant for a lab's own members. Anyone who can reach it can sign up, and enough
+accounts can fill its memory (see "When memory is full").
 
 `stet build` writes tmp/main. It listens on `HOST` and `PORT` (127.0.0.1:8080), and keeps its data
 in the folder `DATA` (data). While it runs:
@@ -58,6 +57,7 @@ curl -s --oauth2-bearer $bo $url/games/$id/board
 | Route | What it does |
 |-|-|
 | `POST /join`, `/login`, `/logout` | The first two take a `name` and a `password`, and return a `token` |
+| `POST /password` | Takes your `old_password` and a new `password`, and returns a new `token` |
 | `POST /games` | Challenges `rival` to a board of some `size`, by default `medium` |
 | `GET /games` | Lists your games, newest first. Pass `limit`, a page's `next` as `from`, and `waiting_for` |
 | `GET /games/:id` | The turn, scores, moves and your `orders`, and each pair's `laid` copper, `held` route and `advance` |
@@ -72,7 +72,55 @@ curl -s --oauth2-bearer $bo $url/games/$id/board
 
 To advance along a held route, send that pair's `advance` as `steps`. A refusal has an `error` code
 and a `message`. It's 409 for something out of turn, and 422 for a move that the board refuses, such
-as `touches_copper` or `no_way_to_finish`. A write can be retried under an `idempotency-key` header.
+as `touches_copper` or `no_way_to_finish`.
+
+You can have at most 30 challenges waiting that you sent, and one more gets 409
+`too_many_challenges`. A place is freed when one is accepted, declined or withdrawn. Those that you
+receive don't count, and if you had more before this limit, you keep them.
+
+### Accounts
+- A login ends after 30 days without a request, or 365 days after it began. One from before this
+  rule may end after 30 days in all.
+- Changing your password ends all your logins. A wrong `old_password` gets 403 `bad_password`, and a
+  new one that sign-up would refuse gets 400 `bad_password`. Neither changes anything.
+- **A forgotten password can't be reset.**
+- Sign-up refuses a name with 400 `bad_name` if it has any of these. Older accounts keep their names.
+  - both a letter from A to Z, in either case, and a Greek or Cyrillic character (U+0370 to U+052F)
+  - a full-width character (U+FF01 to U+FF5E)
+  - two spaces in a row
+- Other lookalikes remain possible, such as `AI` for `Al`, or a name that's all in Cyrillic.
+
+### Retries
+A write to a game, or a challenge, can be retried for a day under its `idempotency-key` header, and
+gets its first reply. The routes for accounts don't use keys, so if a sign-up's or a new password's
+reply is lost, try logging in.
+
+- You can make 5,000 writes under new keys in a day. Past that, a new key gets 429 `too_many`, and
+  changes nothing. Your retries, and your writes with no key, still work.
+- 409 `already_done` means that the write was done, once, but its reply wasn't kept. Read the game to
+  see the result. It happens once half the memory is in use, which many accounts can still cause.
+  With little memory, so can one (see below).
+
+### When memory is full
+Games, accounts and a day's replies to writes under keys are all kept in memory. Its limit is
+`STET_MEMORY`, or else the machine's.
+
+| In use | What players see |
+|-|-|
+| Half | Retries get `already_done` |
+| Nearly three quarters | Logins, sign-ups and new passwords get 503 |
+| Three quarters | Challenges get 507, and so can moves and orders. Games can still be read |
+
+**Deadlines go on meanwhile,** so the service takes the turns of players who can't move.
+
+The operator should restart the server with a higher `STET_MEMORY`, such as `STET_MEMORY=2G`, and do
+so as soon as the log warns that half of memory is used. If the accounts aren't the lab's own, keep
+their owners from reaching the server too. No route removes an account, and challenges don't expire.
+
+In 64 MB, logins failed with 2,000 accounts that had 30 small challenges waiting each. A stored reply
+is 9 KB for a new large game, and grows with each move, so one member's 5,000 can take from 45 MB
+to about 300 MB. In 256 MB, those for a game of 150 moves were enough to cause `already_done`. Allow
+1 GB to be safe from any one member's.
 
 ### What a game is waiting for
 Every game has a `waiting_for`, and `GET /games?waiting_for=you` lists only those with that value.
@@ -80,10 +128,14 @@ An unknown value gets 400. Every page of a list but the last is full.
 
 | `waiting_for` | Means |
 |-|-|
-| `you` | You have a challenge to answer, or it's your turn and you have no order waiting |
-| `orders` | It's your turn, and you have an order waiting, even one that the board would now refuse |
+| `you` | You have a challenge to answer, or it's your turn and you have no order waiting, or your first would get `touches_copper` |
+| `orders` | It's your turn, and you have a first order waiting that wouldn't get `touches_copper` |
 | `rival` | Your rival has a challenge to answer, or it's their turn, with or without orders |
 | `nobody` | The game is over |
+
+A blocked order stays waiting until the deadline, unless you move or replace it. Only the first order
+counts, and only `touches_copper`. **One that would get `no_way_to_finish` still shows `orders`,**
+though it will be dropped. Previewing it as a move tells you.
 
 ### Orders
 On either player's turn, you can leave up to 50 secret moves for the service to play for you:
@@ -164,7 +216,8 @@ tested:
 **Lists** (src/lists.stet, src/game.stet, src/views.stet)
 - A game's `waiting_for` follows the table above, in a list and in a whole game.
 - Each of your games is in exactly one of your four lists, which is the one that it names to you.
-  A challenge that needs your answer, or your turn with no order waiting, is always under `you`.
+  A challenge that needs your answer is always under `you`. So is your turn, if you have no order
+  waiting or the board would refuse your first with `touches_copper`.
 - Cutting a list into pages isn't proved. That they're full, newest first and leave nothing out is
   only tested.
 
@@ -174,6 +227,8 @@ at each change, so a change that broke one would save nothing.
   A game that's over never changes.
 - A game begins as your own challenge to someone else, on a bare and level board. Only a
   challenge can be removed. A game's players and its earlier moves never change.
+- No new challenge leaves its sender with more than 30 waiting. That one within the limit is made,
+  and which refusal another gets, is only tested.
 - Only the challenged member accepts, and nobody resigns for another. Otherwise a turn and its
   deadline change only with a move, which gives the next player 24 hours.
 - Moves are played one at a time, in turn, and are recorded truly. A board changes only by the move
@@ -210,7 +265,12 @@ at each change, so a change that broke one would save nothing.
 - That the one game that needs you is found among 2,000 within a second (test/run.stet). It took
   under 1 ms, and a page of 200 long games on large boards took 5 ms.
 - That games saved before boards were level, and before orders, still open, play on and are in the
-  right lists (src/before_level).
+  right lists (src/before_level). That a blocked order, 32 waiting challenges, lookalike names and a
+  login that were saved before the rules on those still work (src/before_limits).
+- All that's said above of names, logins and passwords (src/account_scenes.tests), and the limit on
+  keys (src/limits.tests).
+- That 300 accounts' challenges in 64 MB, or one member's keys for a new game in 256 MB, leave others
+  able to play and retry (test/crowd.stet). No test fills the memory.
 - That the JSON and the drawing match the board. A referee that shares no code with the server
   (src/referee.tests) works out each pad, length, score, turn and refusal from the replies alone.
 - That both players are dealt the same job, the limits on challenges, and that a list has all of a
