@@ -3,7 +3,7 @@
 ## Open questions
 - Should stored replies move to disk, or be limited by their size? The limit of 5,000 keys counts
   writes, and a reply grows with its game. With 256 MB, one member's 5,000 in a large game of 150
-  moves still got another's retry `already_done`. For now, README.md says how much memory that takes.
+  moves still got another's retry `already_done`. README.md says how much memory that takes.
 
 ## Rules that must always hold
 1. Tracks of different pairs never touch on the same side, and a hole occupies both sides.
@@ -80,7 +80,7 @@
 - Anyone can sign up, and challenge any other member by name. A challenge waits until it's answered
   or withdrawn, and a member can have only one waiting for each rival.
 - A name belongs to whoever signs up with it first. Nothing verifies one, even an email address.
-- A name that could pass for another gets `bad_name` even if an older account has it, and not `taken`.
+- A name that could pass for another gets `bad_name`, and not `taken`, if an older account has it.
 - A member can start 2,000 games. Challenges that were called off don't count.
 - `too_many_challenges` comes after every other refusal of a challenge.
 - A password can't be the member's own name, at sign-up or later. It can be the same as the old one.

@@ -84,7 +84,7 @@ receive don't count, and if you had more before this limit, you keep them.
 - Changing your password ends all your logins. A wrong `old_password` gets 403 `bad_password`, and a
   new one that sign-up would refuse gets 400 `bad_password`. Neither changes anything.
 - **A forgotten password can't be reset.**
-- Sign-up refuses a name with 400 `bad_name` if it has any of these. Older accounts keep their names.
+- Sign-up refuses a name with 400 `bad_name` if it has any of these. Older accounts keep theirs.
   - both a letter from A to Z, in either case, and a Greek or Cyrillic character (U+0370 to U+052F)
   - a full-width character (U+FF01 to U+FF5E)
   - two spaces in a row
@@ -97,8 +97,8 @@ reply is lost, try logging in.
 
 - You can make 5,000 writes under new keys in a day. Past that, a new key gets 429 `too_many`, and
   changes nothing. Your retries, and your writes with no key, still work.
-- 409 `already_done` means that the write was done, once, but its reply wasn't kept. Read the game to
-  see the result. It happens once half the memory is in use, which many accounts can still cause.
+- 409 `already_done` means that the write was done, once, but its reply wasn't kept. Read the game
+  to see the result. It happens once half the memory is in use, which many accounts can still cause.
   With little memory, so can one (see below).
 
 ### When memory is full
@@ -117,7 +117,7 @@ The operator should restart the server with a higher `STET_MEMORY`, such as `STE
 so as soon as the log warns that half of memory is used. If the accounts aren't the lab's own, keep
 their owners from reaching the server too. No route removes an account, and challenges don't expire.
 
-In 64 MB, logins failed with 2,000 accounts that had 30 small challenges waiting each. A stored reply
+In 64 MB, logins failed once 2,000 accounts each had 30 small challenges waiting. A stored reply
 is 9 KB for a new large game, and grows with each move, so one member's 5,000 can take from 45 MB
 to about 300 MB. In 256 MB, those for a game of 150 moves were enough to cause `already_done`. Allow
 1 GB to be safe from any one member's.
@@ -133,8 +133,8 @@ An unknown value gets 400. Every page of a list but the last is full.
 | `rival` | Your rival has a challenge to answer, or it's their turn, with or without orders |
 | `nobody` | The game is over |
 
-A blocked order stays waiting until the deadline, unless you move or replace it. Only the first order
-counts, and only `touches_copper`. **One that would get `no_way_to_finish` still shows `orders`,**
+A blocked order stays waiting, and is dropped at the deadline as usual. Only the first order counts,
+and only `touches_copper`. **One that would get `no_way_to_finish` still shows `orders`,**
 though it will be dropped. Previewing it as a move tells you.
 
 ### Orders
@@ -269,8 +269,8 @@ at each change, so a change that broke one would save nothing.
   login that were saved before the rules on those still work (src/before_limits).
 - All that's said above of names, logins and passwords (src/account_scenes.tests), and the limit on
   keys (src/limits.tests).
-- That 300 accounts' challenges in 64 MB, or one member's keys for a new game in 256 MB, leave others
-  able to play and retry (test/crowd.stet). No test fills the memory.
+- That 300 accounts' challenges in 64 MB, or one member's keys for a new game in 256 MB, leave
+  others able to play and retry (test/crowd.stet). No test fills the memory.
 - That the JSON and the drawing match the board. A referee that shares no code with the server
   (src/referee.tests) works out each pad, length, score, turn and refusal from the replies alone.
 - That both players are dealt the same job, the limits on challenges, and that a list has all of a
