@@ -8,18 +8,14 @@ import server/request_search
 import server/scenarios { Reply, TestClient, anonymous, as_user, day, kill, start, wait }
 import server/two_worlds
 import ./referee { Shown, Spot }
+import ./scenes/helpers {
+  Duel, advance_body, challenge, challenge_ann, duel_between, is_refused, log_in, move_body, shown,
+  sign_up, start_duel_on_any_board, written,
+}
 
 with scenarios
 
 pub fn with_server(scenario: fn()) { scenarios.run(main, scenario) }
-
-pub fn sign_up(name: Str) -> TestClient {
-  as_user(name).with_login(anonymous().post("/join", "name={name}&password={name}+password", :form))
-}
-
-pub fn challenge(challenger: TestClient, rival: Str) -> Reply {
-  challenger.post("/games", json.object().put("rival", rival).finish())
-}
 
 test "a member can challenge any other member" {
   with_server(() => {
@@ -57,10 +53,6 @@ test "both players see the same board, and nobody else sees it" {
       and cy.get("{path}/board").status() == 404
     expect cy.get(path).status() == 404 and cy.get("/games").int_at("games.size") == 0
   })
-}
-
-pub fn challenge_ann(bo: TestClient, size: Str) -> Reply {
-  bo.post("/games", json.object().put("rival", "ann").put("size", size).finish())
 }
 
 fn has_same_board(one: Reply, other: Reply) -> Bool {
@@ -108,33 +100,6 @@ test "a member's games are listed newest first, a page at a time" {
   })
 }
 
-// Ann plays copper and moves first, and Bo plays tin.
-pub data Duel { ann: TestClient, bo: TestClient, path: Text }
-
-fn start_duel() -> Duel { duel_between(sign_up("ann"), sign_up("bo"), "small") }
-
-pub fn duel_between(ann: TestClient, bo: TestClient, size: Str) -> Duel {
-  path = "/games/{challenge_ann(bo, size).text_at("id")}"
-  expect ann.post("{path}/accept", "").text_at("status") == "playing"
-  Duel { ann, bo, path }
-}
-
-fn move_body(turn: Int, pair: Str, steps_json: Str) -> Text {
-  "\{\"turn\":{turn},\"pair\":\"{pair}\",\"steps\":{steps_json}}"
-}
-
-// A move that advances the first unfinished pair of the player whose turn it is.
-fn advance_body(game: Reply) -> Text {
-  for i in 0..game.int_at("pairs.size") {
-    steps = game.json_at("pairs.{i}.advance")
-    if game.text_at("pairs.{i}.owner") == game.text_at("turn.seat") and steps != "null" {
-      return move_body(game.int_at("turn.number"), game.text_at("pairs.{i}.name"), steps)
-    }
-  }
-
-  panic("the player to move has no way to advance")
-}
-
 // Both players only advance. Returns the finished game, which has the board that they began with.
 fn advance_to_the_end(duel: Duel) -> Reply {
   first = duel.ann.get(duel.path)
@@ -174,7 +139,7 @@ fn try_wild_move(duel: Duel, game: Shown, edit rng: random.Rng) -> (Shown, Text)
   steps = if rng.chance(0.15) { pair.advance else wild } else { wild }
 
   mover = if turn.seat == "copper" { duel.ann } else { duel.bo }
-  reply = mover.post("{duel.path}/moves", move_body(turn.number, pair.name, json.encode(steps)))
+  reply = mover.post("{duel.path}/moves", move_body(turn.number, written(pair.name, steps)))
   foul = game.foul(turn.seat, pair, steps)
   if reply.status() != 200 {
     is_advance = pair.owner == turn.seat and steps == pair.advance
@@ -246,21 +211,21 @@ test "on each size of board, the game, its drawing and its place in the list agr
 
 test "a refused move says why, and doesn't use up the turn" {
   with_server(() => {
-    Duel { ann, bo, path } = start_duel()
+    Duel { ann, bo, path } = start_duel_on_any_board()
     before = ann.get(path)
-    for (client, turn, pair, steps, status, code) in [
-      (bo, 1, "D", `["drill"]`, 409, "not_your_turn"),
-      (ann, 2, "A", `["drill"]`, 409, "wrong_turn_number"),
-      (ann, 1, "D", `["drill"]`, 422, "not_your_pair"),
-      (ann, 1, "Z", `["drill"]`, 422, "not_your_pair"),
-      (ann, 1, "", `["drill"]`, 422, "not_your_pair"),
-      (ann, 1, "A", `["drill","east"]`, 422, "not_one_turn"),
+    for (client, turn, move, status, code) in [
+      (bo, 1, "D:d", 409, "not_your_turn"),
+      (ann, 2, "A:d", 409, "wrong_turn_number"),
+      (ann, 1, "D:d", 422, "not_your_pair"),
+      (ann, 1, "Z:d", 422, "not_your_pair"),
+      (ann, 1, ":d", 422, "not_your_pair"),
+      (ann, 1, "A:de", 422, "not_one_turn"),
     ] {
-      reply = client.post("{path}/moves", move_body(turn, pair, steps))
-      expect reply.status() == status and reply.text_at("error") == code
+      reply = client.post("{path}/moves", move_body(turn, move))
+      expect is_refused(reply, status, code)
     }
 
-    expect ann.post("{path}/moves", move_body(1, "A", `["up"]`)).status() == 400
+    expect ann.post("{path}/moves", `{"turn":1,"pair":"A","steps":["up"]}`).status() == 400
     expect sign_up("cy").post("{path}/moves", advance_body(before)).status() == 404
     expect ann.get(path).body == before.body
   })
@@ -268,8 +233,8 @@ test "a refused move says why, and doesn't use up the turn" {
 
 test "a preview shows just what the move then does, and saves nothing" {
   with_server(() => {
-    Duel { ann, bo, path } = start_duel()
-    (before, drill) = (ann.get(path), move_body(1, "A", `["drill"]`))
+    Duel { ann, bo, path } = start_duel_on_any_board()
+    (before, drill) = (ann.get(path), move_body(1, "A:d"))
     previewed = ann.post("{path}/preview", drill)
     expect previewed.int_at("pairs.0.laid.size") == 2 and ann.get(path).body == before.body
     expect bo.post("{path}/preview", drill).text_at("error") == "not_your_turn"
@@ -280,9 +245,10 @@ test "a preview shows just what the move then does, and saves nothing" {
 
 test "when two moves are sent for one turn, only one is played" {
   with_server(() => {
-    Duel { ann, path, .. } = start_duel()
+    Duel { ann, path, .. } = start_duel_on_any_board()
     game = ann.get(path)
-    bodies = [advance_body(game), move_body(1, "B", game.json_at("pairs.1.advance"))]
+    on_b = shown(game).pairs[1].advance else panic("B is finished")
+    bodies = [advance_body(game), move_body(1, written("B", on_b))]
     statuses = simulate(
       only: [],
       () => tasks.map_index(2, i => ann.post("{path}/moves", bodies[i]).status()),
@@ -293,7 +259,7 @@ test "when two moves are sent for one turn, only one is played" {
 
 test "whatever fails, an acknowledged move is kept, and a retry doesn't play it twice" {
   with_server(() => {
-    Duel { ann, bo, path } = start_duel()
+    Duel { ann, bo, path } = start_duel_on_any_board()
     (body, retrying) = (advance_body(ann.get(path)), ann.with_header("idempotency-key", "k"))
     reply = simulate(() => retrying.post("{path}/moves", body))
     if reply.end is :status(200) { expect ann.get(path).body == reply.body }
@@ -304,7 +270,7 @@ test "whatever fails, an acknowledged move is kept, and a retry doesn't play it 
 
 test "the service advances for a player whose day runs out" {
   with_server(() => {
-    Duel { ann, path, .. } = start_duel()
+    Duel { ann, path, .. } = start_duel_on_any_board()
     before = ann.get(path)
     wait(day - 1m)
     expect ann.get(path).body == before.body
@@ -314,11 +280,6 @@ test "the service advances for a player whose day runs out" {
     expect after.json_at("moves.0.by_service") == "true" and after.text_at("turn.seat") == "tin"
     expect ann.post("{path}/moves", advance_body(before)).status() == 409
   })
-}
-
-pub fn log_in(name: Str) -> TestClient {
-  as_user(name)
-    .with_login(anonymous().post("/login", "name={name}&password={name}+password", :form))
 }
 
 test "a game that both players abandon still ends, in a draw" {
@@ -422,7 +383,7 @@ const unlimited_log_end: [u8] = embed "before_limits/state.end"
 
 test "a week's outage costs one turn, and the next player gets a whole day" {
   with_server(() => {
-    Duel { bo, path, .. } = start_duel()
+    Duel { bo, path, .. } = start_duel_on_any_board()
     kill()
     wait(day * 7)
     start([])
@@ -433,7 +394,7 @@ test "a week's outage costs one turn, and the next player gets a whole day" {
 
 test "a move at the deadline is played by its player or the service, and never both" {
   with_server(() => {
-    Duel { ann, path, .. } = start_duel()
+    Duel { ann, path, .. } = start_duel_on_any_board()
     game = ann.get(path)
     ends = time.parse(game.text_at("turn.ends")) else panic("that isn't a time")
     wait(ends - Clock.now() - each(0ms, 1ms, 5ms))
@@ -470,7 +431,7 @@ test "when a challenge is accepted and withdrawn at once, only one of them happe
 
 test "when both players resign during a move, just one of them loses" {
   with_server(() => {
-    Duel { ann, bo, path } = start_duel()
+    Duel { ann, bo, path } = start_duel_on_any_board()
     move = advance_body(ann.get(path))
     statuses = simulate(only: [], () => tasks.map_index(3, i => match i {
       0 => ann.post("{path}/resign", "").status()
@@ -487,7 +448,7 @@ test "when both players resign during a move, just one of them loses" {
 
 test "a player who resigns loses, and then the game never changes" {
   with_server(() => {
-    Duel { ann, bo, path } = start_duel()
+    Duel { ann, bo, path } = start_duel_on_any_board()
     move = advance_body(ann.get(path))
     expect bo.delete(path).text_at("error") == "already_started"
     ended = bo.post("{path}/resign", "")
@@ -509,7 +470,7 @@ test "a stranger can't tell that two members have a game" {
       made = challenge(bo, "ann")
       path = "/games/{made.text_at("id")}"
       _ = ann.post("{path}/accept", "")
-      expect ann.post("{path}/moves", move_body(1, "A", `["drill"]`)).status() == 200
+      expect ann.post("{path}/moves", move_body(1, "A:d")).status() == 200
       made
     })
 
@@ -533,12 +494,12 @@ fn set_up_customer(name: Str) -> Customer {
   (host, rival) = (renew_password(sign_up(name), name), sign_up("{name}rival"))
   path = "/games/{challenge(rival, name).text_at("id")}"
   _ = host.post("{path}/accept", "")
-  _ = host.post("{path}/preview", move_body(1, "A", `["drill"]`))
+  _ = host.post("{path}/preview", move_body(1, "A:d"))
   orders = `{"turn":1,"moves":[{"pair":"B","steps":["drill"]}]}`
   _ = host.post("{path}/orders/preview", orders)
   _ = host.put("{path}/orders", orders)
-  _ = host.post("{path}/moves", move_body(1, "A", `["drill"]`))
-  _ = rival.post("{path}/moves", move_body(2, "E", `["drill"]`))
+  _ = host.post("{path}/moves", move_body(1, "A:d"))
+  _ = rival.post("{path}/moves", move_body(2, "E:d"))
   _ = challenge(rival, name)
   Customer { people: [host, rival] }
 }

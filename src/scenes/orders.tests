@@ -3,74 +3,22 @@ import json { Json }
 import tasks
 import server/scenarios { Reply, TestClient, day, kill, start, wait }
 import server/two_worlds
-import ./main { Duel, challenge_ann, duel_between, log_in, sign_up, with_server }
-import ./referee { Shown, ShownDrop, ShownOrder, ShownOrders, no_orders }
-import ./sketch
+import /src/main { with_server }
+import ./helpers {
+  Duel, challenge_ann, duel_between, fix_next_board, is_refused, log_in, move_body, moves,
+  orders_body, shown, sign_up, start_duel_on_fixed_board, written,
+}
+import /src/referee { Shown, ShownDrop, ShownOrder, ShownOrders, no_orders }
 
 with scenarios
-
-// Ann has A, B and C, and her twins are A, of length 6, and B, of length 4.
-//
-//    top                          bottom
-//    0  1  2  3  4  5  6  7       0  1  2  3  4  5  6  7
-//  0 ·  ·  f  ·  ╭╌╌b  ·  ·     0 ·  ·  ○╌╌╮  ·  ·  ·  ·
-//  1 ·  ·  B╌╌╌╌╌╯  ·  ·  ·     1 ·  ·  ·  ╎  ·  ·  ·  ·
-//  2 c  E  ·  ·  d╌╌╌╌╌╌╌╌╮     2 ○  ·  ·  ╎  ·  ·  ·  ·
-//  3 ·  ╎  ○╌╌╌╌╌╌╌╌╌╌╌C  ╎     3 ╰╌╌╌╌╌○  ╎  ·  ·  ·  ·
-//  4 ·  ╎  a  ·  ·  ·  ·  ╎     4 ·  ·  ·  ╎  ·  ·  ·  ·
-//  5 e╌╌╯  ╎  ·  ·  ·  ·  D     5 ·  ·  ·  ╎  ·  ·  ·  ·
-//  6 ·  ·  ╎  F  ·  ·  ·  ·     6 ·  ·  ·  ○  ·  ·  ·  ·
-//  7 ·  ·  ╰╌╌╌╌╌╌╌╌A  ·  ·     7 ·  ·  ·  ·  ·  ·  ·  ·
-pub fn start_duel() -> Duel {
-  (ann, bo) = (sign_up("ann"), sign_up("bo"))
-  Random.below.answer_next(1)  // This is the deal's seed.
-  duel_between(ann, bo, "small")
-}
-
-// Reads moves such as "A:ww B:d", which is west twice on A, and then a hole on B.
-fn moves(text: Str) -> List<ShownOrder> {
-  text.words().map(word => {
-    (pair, letters) = word.cut(':')
-    ShownOrder { pair, steps: sketch.steps(letters else panic("no steps")).map(it => copy it.name) }
-  })
-}
-
-pub fn orders_body(turn: Int, text: Str, at_once: Bool = false) -> Text {
-  json.object().put("turn", turn).put("at_once", at_once).put("moves", moves(text)).finish()
-}
-
-pub fn move_body(turn: Int, text: Str) -> Text {
-  [move] = moves(text) else panic("that isn't one move")
-  json.object().put("turn", turn).put("pair", move.pair).put("steps", move.steps).finish()
-}
 
 fn waiting(text: Str, at_once: Bool = false) -> ShownOrders {
   ShownOrders { at_once, moves: moves(text), dropped: [] }
 }
 
-fn shown(reply: Reply) -> Shown {
-  expect reply.status() == 200
-  referee.checked(reply.body)
-}
-
-fn Duel.seen_by(self, player: TestClient) -> Shown { shown(player.get(@path)) }
-
-fn Duel.leave(self, player: TestClient, text: Str, at_once: Bool = false) -> Shown {
-  turn = player.get(@path).int_at("turn.number")
-  shown(player.put("{@path}/orders", orders_body(turn, text, at_once)))
-}
-
-fn Duel.play(self, player: TestClient, text: Str) -> Shown {
-  shown(player.post("{@path}/moves", move_body(player.get(@path).int_at("turn.number"), text)))
-}
-
-pub fn is_refused(reply: Reply, status: Int, code: Str) -> Bool {
-  reply.status() == status and reply.text_at("error") == code
-}
-
 test "orders can be left on either player's turn, and replaced, and nothing else changes" {
   with_server(() => {
-    duel = start_duel()
+    duel = start_duel_on_fixed_board()
     (player, first, second, waiting_for) =
       each((duel.ann, "A:n B:e", "C:d", "orders"), (duel.bo, "D:s E:d", "F:w", "rival"))
     before = duel.seen_by(player)
@@ -86,7 +34,7 @@ test "orders can be left on either player's turn, and replaced, and nothing else
 
 test "refused orders say why and where, and the earlier ones are kept" {
   with_server(() => {
-    duel = start_duel()
+    duel = start_duel_on_fixed_board()
     (ann, path) = (duel.ann, "{duel.path}/orders")
     kept = duel.leave(ann, "A:w")
     for (text, code, field) in [
@@ -115,7 +63,7 @@ test "refused orders say why and where, and the earlier ones are kept" {
 
 test "orders need a game that's under way, and go when it ends" {
   with_server(() => {
-    duel = start_duel()
+    duel = start_duel_on_fixed_board()
     (ann, bo, body) = (duel.ann, duel.bo, orders_body(1, "A:d"))
     challenge = "/games/{challenge_ann(bo, "small").text_at("id")}"
     expect is_refused(ann.put("{challenge}/orders", body), 409, "not_started")
@@ -131,7 +79,7 @@ const detour = "B:eee B:enw"
 
 test "a preview shows the pairs and scores that orders would leave, and saves nothing" {
   with_server(() => {
-    duel = start_duel()
+    duel = start_duel_on_fixed_board()
     (ann, path) = (duel.ann, "{duel.path}/orders/preview")
     before = duel.leave(ann, "C:w")
     preview = json.decode_strict<Shown>(ann.post(path, orders_body(1, detour, true)).body)
@@ -161,7 +109,7 @@ test "a move by hand uses up its pair's first order, or else cancels that pair's
       ("C:w", "A:w B:e A:ww"),
     )
 
-    duel = start_duel()
+    duel = start_duel_on_fixed_board()
     _ = duel.leave(duel.ann, "A:w B:e A:ww")
     expect duel.ann.post("{duel.path}/moves", move_body(1, "A:s")).status() == 422
     expect shown(duel.ann.post("{duel.path}/preview", move_body(1, move))).orders == waiting(left)
@@ -173,7 +121,7 @@ test "a move by hand uses up its pair's first order, or else cancels that pair's
 
 test "of two equal orders, a move uses up only one" {
   with_server(() => {
-    duel = start_duel()
+    duel = start_duel_on_fixed_board()
     _ = duel.leave(duel.ann, "A:w A:w")
     expect duel.play(duel.ann, "A:w").orders == waiting("A:w")
   })
@@ -184,14 +132,14 @@ fn Shown.record(self) -> Text {
   @moves
     .map(move => {
       mark = if move.by_order { "!" } else if move.by_service { "?" } else { "" }
-      "{move.pair}:{move.steps.map(step => step[..1]).join("")}{mark}"
+      written(move.pair, move.steps) + mark
     })
     .join(" ")
 }
 
 test "a player who is away has an order played on each overdue turn, and wins by her twins" {
   with_server(() => {
-    duel = start_duel()
+    duel = start_duel_on_fixed_board()
     _ = duel.leave(duel.ann, detour)
     wait(day - 1m)
     expect duel.seen_by(duel.ann).record() == ""
@@ -216,7 +164,7 @@ fn dropped(text: Str, error: Str) -> List<ShownDrop> {
 test "at the deadline a blocked pair's orders are dropped, for the next order or an advance" {
   with_server(() => {
     (orders, played) = each(("A:n A:w B:e", "B:e!"), ("A:n B:e A:w", "B:e!"), ("A:n A:w", "A:www?"))
-    duel = start_duel()
+    duel = start_duel_on_fixed_board()
     _ = duel.play(duel.ann, "C:w")
     _ = duel.leave(duel.ann, orders)
     _ = duel.play(duel.bo, "D:sww")
@@ -232,7 +180,7 @@ test "at the deadline a blocked pair's orders are dropped, for the next order or
 
 test "dropped orders add up until orders are next left, or the game ends" {
   with_server(() => {
-    duel = start_duel()
+    duel = start_duel_on_fixed_board()
     _ = duel.play(duel.ann, "C:w")
     _ = duel.leave(duel.ann, "A:n B:e C:s")
     _ = duel.play(duel.bo, "D:sww")
@@ -259,7 +207,7 @@ const bo_advances = "D:nnn D:www E:sss E:w F:d F:nn F:nn F:n F:n F:w F:d"
 
 test "with at_once, each player's orders follow within a second, from the next turn to the end" {
   with_server(() => {
-    duel = start_duel()
+    duel = start_duel_on_fixed_board()
     dealt = duel.seen_by(duel.ann)
     _ = duel.leave(duel.ann, ann_advances, at_once: true)
     _ = duel.leave(duel.bo, bo_advances, at_once: true)
@@ -283,7 +231,7 @@ test "with at_once, each player's orders follow within a second, from the next t
 
 test "an order follows at once if the rival's move leaves its player's routes alone" {
   with_server(() => {
-    duel = start_duel()
+    duel = start_duel_on_fixed_board()
     _ = duel.play(duel.ann, "C:w")
     before = duel.leave(duel.ann, "B:e", at_once: true)
     move = each("D:nnn", "E:ssw")  // The second changes only Bo's own route.
@@ -299,7 +247,7 @@ test "an order is held back for the day if the rival reroutes its player, or blo
   with_server(() => {
     (orders, move, lost, waiting_for) =
       each(("B:e", "F:w", "", "orders"), ("C:see B:e", "D:nnn", "C:see", "you"))
-    duel = start_duel()
+    duel = start_duel_on_fixed_board()
     _ = duel.play(duel.ann, "C:w")
     before = duel.leave(duel.ann, orders, at_once: true)
     after = duel.play(duel.bo, move)
@@ -316,7 +264,7 @@ test "an order is held back for the day if the rival reroutes its player, or blo
 
 test "a rival's order holds back like any move, and only for that turn" {
   with_server(() => {
-    duel = start_duel()
+    duel = start_duel_on_fixed_board()
     _ = duel.leave(duel.ann, "B:e B:e", at_once: true)
     _ = duel.leave(duel.bo, "F:w D:n", at_once: true)
     _ = duel.play(duel.ann, "C:w")
@@ -358,7 +306,7 @@ test "a rival can't tell that there are orders, even once they've been held back
   set_time_limit(5m)
   (orders, move) = each(("B:s", "F:w"), ("C:see B:s", "D:nnn"))
   two_worlds.run(with_server, worlds => {
-    duel = start_duel()
+    duel = start_duel_on_fixed_board()
     _ = duel.play(duel.ann, "C:w")
     _ = worlds.secretly(owner: duel.ann, outsiders: [duel.bo], () => plot(duel, orders))
     _ = snoop(duel, move)
@@ -379,7 +327,7 @@ test "a rival's replies are the same up to the reply to his move, though an orde
   with_server(() => {
     (ann, bo) = (sign_up("ann"), sign_up("bo"))
     seen = [true, false].map(has_orders => {
-      Random.below.answer_next(1)
+      fix_next_board()
       duel = duel_between(ann, bo, "small")
       _ = duel.play(ann, "C:w")
       if has_orders { _ = plot(duel, "B:s") }
@@ -398,7 +346,7 @@ test "a rival's replies are the same up to the reply to his move, though an orde
 
 test "orders that race a move never start from the wrong point" {
   with_server(() => {
-    duel = start_duel()
+    duel = start_duel_on_fixed_board()
     statuses = simulate(only: [], () => tasks.map_index(3, i => match i {
       0 => duel.ann.put("{duel.path}/orders", orders_body(1, "A:w A:w B:e")).status()
       1 => duel.ann.post("{duel.path}/moves", move_body(1, "A:n")).status()
@@ -413,7 +361,7 @@ test "orders that race a move never start from the wrong point" {
 
 test "orders that race the deadline are played, or else refused" {
   with_server(() => {
-    duel = start_duel()
+    duel = start_duel_on_fixed_board()
     ends = duel.seen_by(duel.ann).turn?.ends else panic("it's nobody's turn")
     wait(ends - Clock.now() - each(0ms, 1ms, 5ms))
     reply = simulate(only: [], () => duel.ann.put("{duel.path}/orders", orders_body(1, "A:n")))
@@ -426,7 +374,7 @@ test "orders that race the deadline are played, or else refused" {
 
 test "whatever fails, orders that are due at once are each played once" {
   with_server(() => {
-    duel = start_duel()
+    duel = start_duel_on_fixed_board()
     _ = duel.leave(duel.ann, "A:w A:w", at_once: true)
     _ = duel.leave(duel.bo, "D:n D:n", at_once: true)
     retrying = duel.ann.with_header("idempotency-key", "k")
@@ -443,7 +391,7 @@ test "whatever fails, orders that are due at once are each played once" {
 
 test "orders that are sent again under their key get the first reply, and aren't left twice" {
   with_server(() => {
-    duel = start_duel()
+    duel = start_duel_on_fixed_board()
     (retrying, body) = (duel.bo.with_header("idempotency-key", "k"), orders_body(1, "D:n", true))
     first = retrying.put("{duel.path}/orders", body)
     _ = duel.play(duel.ann, "A:w")

@@ -2,8 +2,10 @@
 import json
 import tasks
 import server/scenarios { Reply, TestClient, day, kill, start, wait }
-import ./order_scenes { move_body, orders_body, start_duel }
-import ./main { Duel, challenge, log_in, sign_up, with_data_before_limits, with_server }
+import ./helpers {
+  Duel, challenge, is_refused, log_in, move_body, orders_body, sign_up, start_duel_on_fixed_board,
+}
+import /src/main { with_data_before_limits, with_server }
 
 with scenarios
 
@@ -22,9 +24,7 @@ fn challenge_rivals(challenger: TestClient, count: Size) -> List<Text> {
   })
 }
 
-fn has_too_many_challenges(reply: Reply) -> Bool {
-  reply.status() == 409 and reply.text_at("error") == "too_many_challenges"
-}
+fn has_too_many_challenges(reply: Reply) -> Bool { is_refused(reply, 409, "too_many_challenges") }
 
 test "a member can have 30 challenges waiting, and each answer frees a place" {
   with_server(() => {
@@ -98,7 +98,7 @@ fn with_key(member: TestClient, number: Int) -> TestClient {
 test "a member can make 5,000 writes under new keys in a day, and can retry them after that" {
   set_time_limit(5m)
   with_server(() => {
-    Duel { ann, bo, path } = start_duel()
+    Duel { ann, bo, path } = start_duel_on_fixed_board()
     (orders, empty) = ("{path}/orders", orders_body(1, ""))
     first = with_key(bo, 0).put(orders, empty)
     for number in 1..5_000 {
@@ -106,7 +106,7 @@ test "a member can make 5,000 writes under new keys in a day, and can retry them
     }
 
     refused = with_key(bo, 5_000).put(orders, orders_body(1, "D:n"))
-    expect refused.status() == 429 and refused.text_at("error") == "too_many"
+    expect is_refused(refused, 429, "too_many")
     expect bo.get(path).body == first.body
     expect bo.put(orders, orders_body(1, "D:n")).status() == 200
     expect with_key(bo, 0).put(orders, empty).body == first.body

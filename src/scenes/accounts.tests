@@ -2,8 +2,8 @@
 import json
 import tasks
 import server/scenarios { Reply, TestClient, anonymous, as_user, day, kill, start, wait }
-import ./main { challenge, log_in, sign_up, with_data_before_limits, with_server }
-import ./order_scenes { is_refused }
+import /src/main { with_data_before_limits, with_server }
+import ./helpers { challenge, is_refused, log_in, sign_up }
 
 with scenarios
 

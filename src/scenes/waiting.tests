@@ -2,26 +2,15 @@
 import json { Json }
 import tasks
 import server/scenarios { Reply, TestClient, day, kill, start, wait }
-import ./main {
-  Duel, challenge, challenge_ann, duel_between, log_in, sign_up, with_data_before_limits,
-  with_old_data, with_server,
+import /src/main { with_data_before_limits, with_old_data, with_server }
+import ./helpers {
+  Duel, challenge, challenge_ann, duel_between, fix_next_board, log_in, move_body, orders_body,
+  sign_up, start_duel_on_fixed_board,
 }
-import ./order_scenes { move_body, orders_body, start_duel }
 
 with scenarios
 
 fn waiting_for(reply: Reply) -> Text { reply.text_at("waiting_for") }
-
-// These two return what their reply is waiting for.
-fn Duel.play(self, player: TestClient, move: Str) -> Text {
-  turn = player.get(@path).int_at("turn.number")
-  waiting_for(player.post("{@path}/moves", move_body(turn, move)))
-}
-
-fn Duel.leave(self, player: TestClient, moves: Str, at_once: Bool = false) -> Text {
-  turn = player.get(@path).int_at("turn.number")
-  waiting_for(player.put("{@path}/orders", orders_body(turn, moves, at_once)))
-}
 
 const values: List<Text> = ["you", "rival", "orders", "nobody"]
 
@@ -56,41 +45,41 @@ fn Duel.waits(self) -> List<Text> {
 test "a challenge waits for its answer, and a game for the player whose turn it is" {
   with_server(() => {
     (ann, bo) = (sign_up("ann"), sign_up("bo"))
-    Random.below.answer_next(1)  // This deals the board that `start_duel` has.
+    fix_next_board()
     made = challenge_ann(bo, "small")
     duel = Duel { ann, bo, path: "/games/{made.text_at("id")}" }
     expect waiting_for(made) == "rival" and duel.waits() == ["you", "rival"]
     expect waiting_for(ann.post("{duel.path}/accept", "")) == "you"
     expect waiting_for(ann.post("{duel.path}/preview", move_body(1, "A:www"))) == "rival"
     expect duel.waits() == ["you", "rival"]
-    expect duel.play(ann, "A:www") == "rival" and duel.waits() == ["rival", "you"]
+    expect duel.play(ann, "A:www").waiting_for == "rival" and duel.waits() == ["rival", "you"]
   })
 }
 
 test "a turn that's covered waits for orders until they're cancelled, and the rival can't tell" {
   with_server(() => {
-    duel = start_duel()
+    duel = start_duel_on_fixed_board()
     (ann, preview, at_once) = (duel.ann, "{duel.path}/orders/preview", each(false, true))
     expect waiting_for(ann.post(preview, orders_body(1, "A:w", at_once))) == "orders"
     expect duel.waits() == ["you", "rival"]
-    expect duel.leave(ann, "A:w", at_once) == "orders"
+    expect duel.leave(ann, "A:w", at_once).waiting_for == "orders"
     expect waiting_for(ann.post(preview, orders_body(1, "", at_once))) == "you"
     expect waiting_for(duel.bo.post(preview, orders_body(1, "D:n", at_once))) == "rival"
     expect duel.waits() == ["orders", "rival"]
     kill()
     start([])
     expect duel.waits() == ["orders", "rival"]
-    expect duel.leave(ann, "", at_once) == "you" and duel.waits() == ["you", "rival"]
+    expect duel.leave(ann, "", at_once).waiting_for == "you" and duel.waits() == ["you", "rival"]
   })
 }
 
 test "an order covers its player's turn once that comes, and until it's used up" {
   with_server(() => {
-    duel = start_duel()
+    duel = start_duel_on_fixed_board()
     _ = duel.play(duel.ann, "A:www")
-    expect duel.leave(duel.ann, "A:nnn") == "rival"
+    expect duel.leave(duel.ann, "A:nnn").waiting_for == "rival"
     expect waiting_for(duel.bo.post("{duel.path}/preview", move_body(2, "D:nnn"))) == "rival"
-    expect duel.play(duel.bo, "D:nnn") == "rival"
+    expect duel.play(duel.bo, "D:nnn").waiting_for == "rival"
     expect duel.waits() == ["orders", "rival"]
     wait(day + 1m)
     expect duel.waits() == ["rival", "you"]
@@ -101,11 +90,11 @@ test "an order covers its player's turn once that comes, and until it's used up"
 
 test "a first order that would touch copper doesn't cover a turn, though it stays waiting" {
   with_server(() => {
-    duel = start_duel()
+    duel = start_duel_on_fixed_board()
     (ann, preview) = (duel.ann, "{duel.path}/orders/preview")
     _ = duel.play(ann, "C:w")
-    expect duel.leave(ann, "A:n", at_once: each(false, true)) == "rival"
-    expect duel.play(duel.bo, "D:sww") == "rival"
+    expect duel.leave(ann, "A:n", at_once: each(false, true)).waiting_for == "rival"
+    expect duel.play(duel.bo, "D:sww").waiting_for == "rival"
     wait(1m)
     expect duel.waits() == ["you", "rival"]
     kill()
@@ -116,13 +105,13 @@ test "a first order that would touch copper doesn't cover a turn, though it stay
 
     expect waiting_for(ann.post(preview, orders_body(3, "A:w"))) == "orders"
     expect duel.waits() == ["you", "rival"]
-    expect duel.leave(ann, "A:w") == "orders" and duel.waits() == ["orders", "rival"]
+    expect duel.leave(ann, "A:w").waiting_for == "orders" and duel.waits() == ["orders", "rival"]
   })
 }
 
 test "a later order that's blocked counts only once it's the first, and a dropped one doesn't" {
   with_server(() => {
-    duel = start_duel()
+    duel = start_duel_on_fixed_board()
     _ = duel.play(duel.ann, "C:w")
     _ = duel.leave(duel.ann, "B:e A:n")
     _ = duel.play(duel.bo, "D:sww")
@@ -155,18 +144,18 @@ fn play_until_ann_is_alone(duel: Duel) {
 
 test "a player who goes on alone is waited for until the end, and then nobody is" {
   with_server(() => {
-    duel = start_duel()
+    duel = start_duel_on_fixed_board()
     play_until_ann_is_alone(duel)
-    expect duel.play(duel.ann, "C:wwn") == "you" and duel.waits() == ["you", "rival"]
+    expect duel.play(duel.ann, "C:wwn").waiting_for == "you" and duel.waits() == ["you", "rival"]
     expect waiting_for(duel.ann.post("{duel.path}/preview", move_body(20, "C:d"))) == "nobody"
-    expect duel.play(duel.ann, "C:d") == "nobody"
+    expect duel.play(duel.ann, "C:d").waiting_for == "nobody"
     expect duel.waits() == ["nobody", "nobody"]
   })
 }
 
 test "a preview of orders goes by the turn that it shows, even if they'd finish the board" {
   with_server(() => {
-    duel = start_duel()
+    duel = start_duel_on_fixed_board()
     play_until_ann_is_alone(duel)
     preview = duel.ann.post("{duel.path}/orders/preview", orders_body(19, "C:wwn C:d"))
     expect preview.int_at("pairs.2.held.size") == 0 and waiting_for(preview) == "orders"
@@ -175,7 +164,7 @@ test "a preview of orders goes by the turn that it shows, even if they'd finish 
 
 test "a game that's resigned waits for nobody, though it had an order" {
   with_server(() => {
-    duel = start_duel()
+    duel = start_duel_on_fixed_board()
     _ = duel.leave(duel.ann, "A:w")
     expect waiting_for(duel.ann.post("{duel.path}/resign", "")) == "nobody"
     expect duel.waits() == ["nobody", "nobody"]
@@ -189,7 +178,7 @@ fn start_seven_games() -> List<Duel> {
     3 => Duel { ann, bo: cy, path: "/games/{challenge(cy, "ann").text_at("id")}" }
     7 => Duel { ann, bo: cy, path: "/games/{challenge(ann, "cy").text_at("id")}" }
     else => {
-      Random.below.answer_next(1)
+      fix_next_board()
       duel_between(ann, bo, "small")
     }
   })
@@ -235,14 +224,15 @@ test "a player who deals with one page's games misses none on the next" {
     games = start_seven_games()
     ann = games[0].ann
     first = page(ann, "waiting_for=you&limit=2")
-    expect games[5].play(ann, "A:www") == "rival" and ann.delete(games[2].path).status() == 204
+    expect games[5].play(ann, "A:www").waiting_for == "rival"
+      and ann.delete(games[2].path).status() == 204
     expect page(ann, "waiting_for=you&limit=2&from={first.cursor()}").numbers(games) == [1]
   })
 }
 
 test "an unknown list is refused, and a member with no games has four empty ones" {
   with_server(() => {
-    _ = start_duel()
+    _ = start_duel_on_fixed_board()
     dee = sign_up("dee")
     for value in ["me", "", "You", "you,rival", "0"] {
       reply = dee.get("/games?waiting_for={value}")
@@ -272,7 +262,7 @@ test "a game that was saved with its first order blocked is under `you`" {
 
 test "a list that races a move and orders shows only its own games, and ends up right" {
   with_server(() => {
-    duel = start_duel()
+    duel = start_duel_on_fixed_board()
     replies = simulate(only: [], () => tasks.map_index(3, i => match i {
       0 => duel.ann.post("{duel.path}/moves", move_body(1, "A:www"))
       1 => duel.bo.put("{duel.path}/orders", orders_body(1, "D:n"))
@@ -286,7 +276,7 @@ test "a list that races a move and orders shows only its own games, and ends up 
 
 test "whatever fails while orders are left, a game's list agrees with what was saved" {
   with_server(() => {
-    duel = start_duel()
+    duel = start_duel_on_fixed_board()
     _ = simulate(() => duel.ann.put("{duel.path}/orders", orders_body(1, "A:w")))
     is_left = duel.ann.get(duel.path).int_at("orders.moves.size") == 1
     expect duel.waits() == [if is_left { "orders" } else { "you" }, "rival"]
