@@ -5,17 +5,24 @@ import tasks
 import time
 import server/access_test { Customer }
 import server/request_search
-import server/scenarios { Reply, TestClient, anonymous, as_user, day, kill, start, wait }
+import server/scenarios { TestClient, anonymous, as_user, day, kill, start, wait }
 import server/two_worlds
 import ./referee { Shown, Spot }
 import ./scenes/helpers {
-  Duel, advance_body, challenge, challenge_ann, duel_between, is_refused, log_in, move_body, shown,
-  sign_up, start_duel_on_any_board, written,
+  Duel, advance_body, advance_to_the_end, challenge, challenge_ann, duel_between, has_same_board,
+  is_refused, log_in, move_body, shown, sign_up, start_duel_on_any_board, written,
 }
 
 with scenarios
 
 pub fn with_server(scenario: fn()) { scenarios.run(main, scenario) }
+
+// The server starts on a copy of the store's files, from a folder that a test has embedded.
+pub fn with_server_on(folder: [(Str, [u8])], scenario: fn()) {
+  saved = folder.filter(((name, _)) => name.starts_with("state."))
+  paths = saved.map(((name, _)) => "data/{name}")
+  scenarios.run(main, files: List.filled_by(saved.size, i => (paths[i][..], saved[i].1)), scenario)
+}
 
 test "a member can challenge any other member" {
   with_server(() => {
@@ -53,10 +60,6 @@ test "both players see the same board, and nobody else sees it" {
       and cy.get("{path}/board").status() == 404
     expect cy.get(path).status() == 404 and cy.get("/games").int_at("games.size") == 0
   })
-}
-
-fn has_same_board(one: Reply, other: Reply) -> Bool {
-  ["pairs", "copper", "tin"].all(field => one.json_at(field) == other.json_at(field))
 }
 
 test "a challenge is level, and reading or accepting it doesn't change its board" {
@@ -98,27 +101,6 @@ test "a member's games are listed newest first, a page at a time" {
     second = ann.get("/games?limit=2&from={first.text_at("next")}")
     expect second.text_at("games.0.id") == ids[0] and second.json_at("next") == "null"
   })
-}
-
-// Both players only advance. Returns the finished game, which has the board that they began with.
-fn advance_to_the_end(duel: Duel) -> Reply {
-  first = duel.ann.get(duel.path)
-  var game = duel.ann.get(duel.path)
-  while game.text_at("status") == "playing" {
-    mover = if game.text_at("turn.seat") == "copper" { duel.ann } else { duel.bo }
-    game = mover.post("{duel.path}/moves", advance_body(game))
-    expect game.status() == 200
-  }
-
-  expect game.text_at("status") == "finished" and game.json_at("turn") == "null"
-  for i in 0..first.int_at("pairs.size") {
-    expect game.int_at("pairs.{i}.laid.size")
-      == first.int_at("pairs.{i}.laid.size") + first.int_at("pairs.{i}.held.size")
-  }
-
-  expect game.json_at("copper") == first.json_at("copper")
-  expect game.json_at("tin") == first.json_at("tin")
-  game
 }
 
 test "two players who only advance finish the board that was held at the start, and draw" {
@@ -293,93 +275,6 @@ test "a game that both players abandon still ends, in a draw" {
     expect game.moves.all(move => move.by_service)
   })
 }
-
-// The last version that dealt uneven boards saved this data, in a scene. The log's padding is cut.
-// Bo has a small game under way against Ann, and a large challenge, whose reply is challenge.json.
-pub fn with_old_data(scenario: fn()) {
-  scenarios.run(
-    main,
-    files: [
-      ("data/state.0", old_empty_log),
-      ("data/state.1", old_log),
-      ("data/state.end", old_log_end),
-    ],
-    scenario,
-  )
-}
-
-const old_empty_log: [u8] = embed "before_level/state.0"
-const old_log: [u8] = embed "before_level/state.1"
-const old_log_end: [u8] = embed "before_level/state.end"
-const old_challenge: Str = embed "before_level/challenge.json"
-const old_game: Str = embed "before_level/game.json"  // Bo's view, just before there were orders.
-
-// An old reply, as it should be now that games have `orders` and `waiting_for`.
-fn with_new_fields(reply: Str, waiting_for: Str) -> Text {
-  reply.trim()
-      .trim_suffix("}")
-      .replace(`"by_service":false`, `"by_service":false,"by_order":false`)
-      .replace(`"winner":null`, "\"winner\":null,\"waiting_for\":\"{waiting_for}\"")
-    + `,"orders":{"at_once":false,"moves":[],"dropped":[]}}`
-}
-
-test "a challenge from before boards were level keeps its board, and copper wins by it" {
-  with_old_data(() => {
-    (ann, bo) = (log_in("ann"), log_in("bo"))
-    path = "/games/{bo.get("/games").text_at("games.0.id")}"
-    expect bo.get(path).body == with_new_fields(old_challenge, waiting_for: "rival")
-    expect has_same_board(bo.get(path), ann.post("{path}/accept", ""))
-    game = advance_to_the_end(Duel { ann, bo, path })
-    expect game.int_at("copper.score") == 177 and game.int_at("tin.score") == 163
-    expect game.text_at("winner") == "copper"
-  })
-}
-
-test "a game that was under way on an uneven board plays on, and tin wins by it" {
-  with_old_data(() => {
-    wait(day + 1h)  // Bo's turn falls overdue.
-    (ann, bo) = (log_in("ann"), log_in("bo"))
-    path = "/games/{bo.get("/games").text_at("games.1.id")}"
-    expect referee.checked(bo.get(path).body).moves.map(move => move.by_service) == [false, true]
-    game = advance_to_the_end(Duel { ann, bo, path })
-    expect game.int_at("copper.score") == 114 and game.int_at("tin.score") == 130
-    expect game.text_at("winner") == "tin"
-  })
-}
-
-test "a game that was saved before there were orders opens as it was, and can have them" {
-  with_old_data(() => {
-    (ann, bo) = (log_in("ann"), log_in("bo"))
-    path = "/games/{bo.get("/games").text_at("games.1.id")}"
-    expect bo.get(path).body == with_new_fields(old_game, waiting_for: "you")
-    expect referee.checked(ann.get(path).body).orders == referee.no_orders
-    _ = bo.put("{path}/orders", `{"turn":2,"moves":[{"pair":"F","steps":["west"]}]}`)
-    _ = ann.put("{path}/orders", `{"turn":2,"moves":[{"pair":"C","steps":["north"]}]}`)
-    wait(day * 2 + 1h)
-    expect referee.checked(bo.get(path).body).moves.map(move => (move.pair[..], move.by_order))
-      == [("A", false), ("F", true), ("C", true)]
-  })
-}
-
-// The last version with no limit on waiting challenges saved this data, in a scene.
-// - Cy has challenged m0 to m31, and none has answered.
-// - It's Ann's turn against Bo, who has laid copper across her one order. He is logged in.
-// - Three members have names that pass for `ann` or `Ann Lee`.
-pub fn with_data_before_limits(scenario: fn()) {
-  scenarios.run(
-    main,
-    files: [
-      ("data/state.0", unlimited_empty_log),
-      ("data/state.1", unlimited_log),
-      ("data/state.end", unlimited_log_end),
-    ],
-    scenario,
-  )
-}
-
-const unlimited_empty_log: [u8] = embed "before_limits/state.0"
-const unlimited_log: [u8] = embed "before_limits/state.1"
-const unlimited_log_end: [u8] = embed "before_limits/state.end"
 
 test "a week's outage costs one turn, and the next player gets a whole day" {
   with_server(() => {

@@ -1,9 +1,8 @@
 // Names, logins and passwords, as members meet them on the real server.
-import json
 import tasks
-import server/scenarios { Reply, TestClient, anonymous, as_user, day, kill, start, wait }
-import /src/main { with_data_before_limits, with_server }
-import ./helpers { challenge, is_refused, log_in, sign_up }
+import server/scenarios { TestClient, anonymous, as_user, day, kill, start, wait }
+import /src/main { with_server }
+import ./helpers { challenge, change_password, credentials, is_refused, join_as, log_in, sign_up }
 
 with scenarios
 
@@ -43,21 +42,6 @@ test "a login's 30 days count from its last request, even across a restart" {
     wait(day * 30 + 1m, jumps: 1)
     expect list_status(ann) == 401
   })
-}
-
-test "a login from before they lasted a year still works" {
-  with_data_before_limits(() => {
-    bo = anonymous().with_header("authorization", "Bearer [REDACTED]")
-    expect bo.get("/games").text_at("games.0.tin.name") == "bo"
-  })
-}
-
-fn credentials(name: Str, password: Str) -> Text {
-  json.object().put("name", name).put("password", password).finish()
-}
-
-fn change_password(member: TestClient, from: Str, to: Str) -> Reply {
-  member.post("/password", json.object().put("old_password", from).put("password", to).finish())
 }
 
 fn logs_in(name: Str, password: Str) -> Bool {
@@ -143,10 +127,6 @@ test "whatever fails, the old logins end just if the password has changed" {
   })
 }
 
-fn join_as(name: Str) -> Reply {
-  anonymous().post("/join", credentials(name, "a long password"))
-}
-
 test "a name that could pass for another is refused, and names in one script aren't" {
   with_server(() => {
     ann = sign_up("ann")
@@ -158,19 +138,6 @@ test "a name that could pass for another is refused, and names in one script are
       expect is_refused(join_as(name), 400, "bad_name")
       expect is_refused(challenge(ann, name), 422, "no_such_rival")
     }
-  })
-}
-
-test "a member who already had such a name keeps it" {
-  with_data_before_limits(() => {
-    name = each("\u{430}nn", "\u{ff41}nn", "Ann  Lee")
-    login = anonymous().post("/login", credentials(name, "a long password"))
-    made = challenge(log_in("bo"), name)
-    expect made.text_at("copper.name") == name
-    member = as_user("member").with_login(login)
-    expect member.post("/games/{made.text_at("id")}/accept", "").status() == 200
-    expect change_password(member, "a long password", "a new password").status() == 200
-    expect is_refused(join_as(name), 400, "bad_name")
   })
 }
 

@@ -1,6 +1,6 @@
 // What the scenes in this folder share. A scene runs the real server on a simulated network, disk
 // and clock, and meets it only as a client does.
-import json
+import json { Json }
 import server/scenarios { Reply, TestClient, anonymous, as_user }
 import /src/referee { Shown, ShownOrder }
 import /src/sketch
@@ -14,6 +14,18 @@ pub fn log_in(name: Str) -> TestClient {
     .with_login(anonymous().post("/login", "name={name}&password={name}+password", :form))
 }
 
+pub fn credentials(name: Str, password: Str) -> Text {
+  json.object().put("name", name).put("password", password).finish()
+}
+
+pub fn join_as(name: Str) -> Reply {
+  anonymous().post("/join", credentials(name, "a long password"))
+}
+
+pub fn change_password(member: TestClient, from: Str, to: Str) -> Reply {
+  member.post("/password", json.object().put("old_password", from).put("password", to).finish())
+}
+
 pub fn is_refused(reply: Reply, status: Int, code: Str) -> Bool {
   reply.status() == status and reply.text_at("error") == code
 }
@@ -25,6 +37,14 @@ pub fn challenge(challenger: TestClient, rival: Str) -> Reply {
 
 pub fn challenge_ann(bo: TestClient, size: Str) -> Reply {
   bo.post("/games", json.object().put("rival", "ann").put("size", size).finish())
+}
+
+pub fn has_too_many_challenges(reply: Reply) -> Bool {
+  is_refused(reply, 409, "too_many_challenges")
+}
+
+pub fn has_same_board(one: Reply, other: Reply) -> Bool {
+  ["pairs", "copper", "tin"].all(field => one.json_at(field) == other.json_at(field))
 }
 
 // Ann plays copper and moves first, and Bo plays tin.
@@ -111,4 +131,46 @@ pub fn Duel.play(self, player: TestClient, text: Str) -> Shown {
 pub fn Duel.leave(self, player: TestClient, text: Str, at_once: Bool = false) -> Shown {
   turn = player.get(@path).int_at("turn.number")
   shown(player.put("{@path}/orders", orders_body(turn, text, at_once)))
+}
+
+// Both players only advance. Returns the finished game, which has the board that they began with.
+pub fn advance_to_the_end(duel: Duel) -> Reply {
+  first = duel.ann.get(duel.path)
+  var game = duel.ann.get(duel.path)
+  while game.text_at("status") == "playing" {
+    mover = if game.text_at("turn.seat") == "copper" { duel.ann } else { duel.bo }
+    game = mover.post("{duel.path}/moves", advance_body(game))
+    expect game.status() == 200
+  }
+
+  expect game.text_at("status") == "finished" and game.json_at("turn") == "null"
+  for i in 0..first.int_at("pairs.size") {
+    expect game.int_at("pairs.{i}.laid.size")
+      == first.int_at("pairs.{i}.laid.size") + first.int_at("pairs.{i}.held.size")
+  }
+
+  expect game.json_at("copper") == first.json_at("copper")
+  expect game.json_at("tin") == first.json_at("tin")
+  game
+}
+
+pub const list_names: List<Text> = ["you", "rival", "orders", "nobody"]
+
+pub data Listed { id: Text, waiting_for: Text }
+pub data Page is Json { games: List<Listed>, next: Text? }
+
+pub fn page(player: TestClient, query: Str) -> Page {
+  json.decode<Page>(player.get("/games?{query}").body)
+}
+
+// Returns all of a player's games, and fails the test unless each is in just the list that it
+// names.
+pub fn checked_lists(player: TestClient) -> List<Listed> {
+  games = page(player, "").games
+  for value in list_names {
+    expect page(player, "waiting_for={value}")
+      == Page { games: games.filter(game => game.waiting_for == value), next: none }
+  }
+
+  games
 }

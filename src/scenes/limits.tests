@@ -2,10 +2,11 @@
 import json
 import tasks
 import server/scenarios { Reply, TestClient, day, kill, start, wait }
+import /src/main { with_server }
 import ./helpers {
-  Duel, challenge, is_refused, log_in, move_body, orders_body, sign_up, start_duel_on_fixed_board,
+  Duel, challenge, has_too_many_challenges, is_refused, move_body, orders_body, sign_up,
+  start_duel_on_fixed_board,
 }
-import /src/main { with_data_before_limits, with_server }
 
 with scenarios
 
@@ -23,8 +24,6 @@ fn challenge_rivals(challenger: TestClient, count: Size) -> List<Text> {
     "/games/{made.text_at("id")}"
   })
 }
-
-fn has_too_many_challenges(reply: Reply) -> Bool { is_refused(reply, 409, "too_many_challenges") }
 
 test "a member can have 30 challenges waiting, and each answer frees a place" {
   with_server(() => {
@@ -73,21 +72,6 @@ test "when challenges race for the last place, just one gets it" {
     replies = simulate(only: [], () => tasks.map_index(3, i => challenge_rival(cy, 29 + i)))
     expect replies.count(has_too_many_challenges) == 2
     expect cy.get("/games").int_at("games.size") == 30
-  })
-}
-
-test "a member who already had more than 30 waiting keeps them, and sends none until under 30" {
-  with_data_before_limits(() => {
-    cy = log_in("cy")
-    listed = cy.get("/games?waiting_for=rival")
-    expect listed.int_at("games.size") == 32
-    for i in 0..3 {
-      expect has_too_many_challenges(challenge(cy, "bo"))
-      rival = log_in(listed.text_at("games.{i}.copper.name"))
-      expect rival.post("/games/{listed.text_at("games.{i}.id")}/accept", "").status() == 200
-    }
-
-    expect challenge(cy, "bo").status() == 201 and has_too_many_challenges(challenge(cy, "ann"))
   })
 }
 

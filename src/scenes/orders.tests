@@ -1,14 +1,14 @@
 // Orders, as players meet them on the real server.
-import json { Json }
+import json
 import tasks
-import server/scenarios { Reply, TestClient, day, kill, start, wait }
+import server/scenarios { Reply, day, kill, start, wait }
 import server/two_worlds
 import /src/main { with_server }
+import /src/referee { Shown, ShownDrop, ShownOrders, no_orders }
 import ./helpers {
   Duel, challenge_ann, duel_between, fix_next_board, is_refused, log_in, move_body, moves,
   orders_body, shown, sign_up, start_duel_on_fixed_board, written,
 }
-import /src/referee { Shown, ShownDrop, ShownOrder, ShownOrders, no_orders }
 
 with scenarios
 

@@ -1,37 +1,16 @@
 // What games are waiting for, as players meet it on the real server.
-import json { Json }
+import json
 import tasks
-import server/scenarios { Reply, TestClient, day, kill, start, wait }
-import /src/main { with_data_before_limits, with_old_data, with_server }
+import server/scenarios { Reply, day, kill, start, wait }
+import /src/main { with_server }
 import ./helpers {
-  Duel, challenge, challenge_ann, duel_between, fix_next_board, log_in, move_body, orders_body,
-  sign_up, start_duel_on_fixed_board,
+  Duel, Page, challenge, challenge_ann, checked_lists, duel_between, fix_next_board, list_names,
+  move_body, orders_body, page, sign_up, start_duel_on_fixed_board,
 }
 
 with scenarios
 
 fn waiting_for(reply: Reply) -> Text { reply.text_at("waiting_for") }
-
-const values: List<Text> = ["you", "rival", "orders", "nobody"]
-
-data Listed { id: Text, waiting_for: Text }
-data Page is Json { games: List<Listed>, next: Text? }
-
-fn page(player: TestClient, query: Str) -> Page {
-  json.decode<Page>(player.get("/games?{query}").body)
-}
-
-// Returns all of a player's games, and fails the test unless each is in just the list that it
-// names.
-fn checked_lists(player: TestClient) -> List<Listed> {
-  games = page(player, "").games
-  for value in values {
-    expect page(player, "waiting_for={value}")
-      == Page { games: games.filter(game => game.waiting_for == value), next: none }
-  }
-
-  games
-}
 
 // What Ann and Bo are each shown. It's their newest game, and their lists have to agree.
 fn Duel.waits(self) -> List<Text> {
@@ -240,23 +219,9 @@ test "an unknown list is refused, and a member with no games has four empty ones
       expect reply.text_at("field") == "waiting_for"
     }
 
-    for value in values {
+    for value in list_names {
       expect dee.get("/games?waiting_for={value}&from=").body == `{"games":[],"next":null}`
     }
-  })
-}
-
-test "games that were saved before there were lists are in the right ones" {
-  with_old_data(() => {
-    expect checked_lists(log_in("ann")).map(game => game.waiting_for[..]) == ["you", "rival"]
-    expect checked_lists(log_in("bo")).map(game => game.waiting_for[..]) == ["rival", "you"]
-  })
-}
-
-test "a game that was saved with its first order blocked is under `you`" {
-  with_data_before_limits(() => {
-    expect checked_lists(log_in("ann")).map(game => game.waiting_for[..]) == ["you"]
-    expect checked_lists(log_in("bo")).map(game => game.waiting_for[..]) == ["rival"]
   })
 }
 
