@@ -1,5 +1,5 @@
-// What the scenes in this folder share. A scene runs the real server on a simulated network, disk
-// and clock, and meets it only as a client does.
+// What the scenes in this folder share. A scene starts the real server by `with_server`, from
+// src/main.tests, and meets it only as a client does.
 import json { Json }
 import server/scenarios { Reply, TestClient, anonymous, as_user }
 import /src/referee { Shown, ShownOrder }

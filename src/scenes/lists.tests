@@ -1,4 +1,4 @@
-// What games are waiting for, as players meet it on the real server.
+// A member's lists of games, and what each game is waiting for, on the real server.
 import json
 import tasks
 import server/scenarios { Reply, day, kill, start, wait }
@@ -147,6 +147,19 @@ test "a game that's resigned waits for nobody, though it had an order" {
     _ = duel.leave(duel.ann, "A:w")
     expect waiting_for(duel.ann.post("{duel.path}/resign", "")) == "nobody"
     expect duel.waits() == ["nobody", "nobody"]
+  })
+}
+
+test "a member's games are listed newest first, a page at a time" {
+  with_server(() => {
+    (ann, bo, _) = (sign_up("ann"), sign_up("bo"), sign_up("cy"))
+    ids = [challenge(ann, "bo"), challenge(bo, "ann"), challenge(ann, "cy")].map(
+      r => r.text_at("id")
+    )
+    first = ann.get("/games?limit=2")
+    expect first.text_at("games.0.id") == ids[2] and first.text_at("games.1.id") == ids[1]
+    second = ann.get("/games?limit=2&from={first.text_at("next")}")
+    expect second.text_at("games.0.id") == ids[0] and second.json_at("next") == "null"
   })
 }
 
