@@ -2,11 +2,41 @@
 import tasks
 import server/scenarios { TestClient, anonymous, as_user, day, kill, start, wait }
 import /src/main { with_server }
-import ./helpers { challenge, change_password, credentials, is_refused, join_as, log_in, sign_up }
+import ./helpers {
+  challenge, change_password, credentials, is_refused, join_as, log_in, sign_up, with_key,
+}
 
 with scenarios
 
 fn list_status(member: TestClient) -> Int { member.get("/games").status() }
+
+test "a name has one account, whatever its capitals, and a sign-up can't be retried" {
+  with_server(() => {
+    (joining, body) = (with_key(anonymous(), "k"), credentials("ann", "a long password"))
+    expect joining.post("/join", body).status() == 200
+    expect is_refused(joining.post("/join", body), 409, "taken")
+    expect is_refused(join_as("ANN"), 409, "taken")
+
+    login = anonymous().post("/login", credentials("ANN", "a long password"))
+    expect login.status() == 200 and login.text_at("name") == "ann"
+    made = challenge(sign_up("bo"), "ANN")
+    expect made.status() == 201 and made.text_at("copper.name") == "ann"
+    for wrong in [credentials("ann", "a wrong password"), credentials("cy", "a long password")] {
+      expect is_refused(anonymous().post("/login", wrong), 401, "bad_password")
+    }
+  })
+}
+
+test "logging out ends just that login, even after a restart" {
+  with_server(() => {
+    (ann, spare) = (sign_up("ann"), log_in("ann"))
+    expect ann.post("/logout", "").status() == 204
+    expect ann.post("/logout", "").status() == 401
+    kill()
+    start([])
+    expect list_status(ann) == 401 and list_status(spare) == 200
+  })
+}
 
 test "a login that's used daily lasts 365 days, and one that's left alone lasts 30" {
   set_time_limit(120s)
@@ -96,6 +126,17 @@ test "a new password is refused just if sign-up would refuse it" {
         expect reply.text_at("error") == "bad_password" and list_status(member) == 200
       }
     }
+  })
+}
+
+test "a new password is judged before the old one, and can be the same" {
+  with_server(() => {
+    ann = sign_up("ann")
+    id = challenge(sign_up("bo"), "ann").text_at("id")
+    expect is_refused(change_password(ann, "wrong", "short"), 400, "bad_password")
+    changed = change_password(ann, "ann password", "ann password")
+    expect changed.status() == 200 and list_status(ann) == 401
+    expect as_user("ann").with_login(changed).get("/games").text_at("games.0.id") == id
   })
 }
 

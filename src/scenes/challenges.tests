@@ -4,7 +4,7 @@ import tasks
 import server/scenarios { anonymous, as_user }
 import /src/main { with_server }
 import /src/referee { Spot }
-import ./helpers { challenge, challenge_ann, has_same_board, sign_up }
+import ./helpers { challenge, challenge_ann, has_same_board, is_refused, sign_up }
 
 with scenarios
 
@@ -27,6 +27,17 @@ test "a member can be challenged by whatever name they signed up with" {
     made = challenge(sign_up("bo"), name)
     expect made.status() == 201 and made.text_at("copper.name") == name
     expect rival.post("/games/{made.text_at("id")}/accept", "").status() == 200
+  })
+}
+
+test "a challenge that can't be read is refused, and says which field is wrong" {
+  with_server(() => {
+    (_, bo) = (sign_up("ann"), sign_up("bo"))
+    huge = challenge_ann(bo, "huge")
+    expect is_refused(huge, 400, "bad_request") and huge.text_at("field") == "size"
+    misspelled = bo.post("/games", `{"rival":"ann","sise":"small"}`)
+    expect is_refused(misspelled, 400, "unknown_name") and misspelled.text_at("field") == "sise"
+    expect is_refused(challenge(bo, "a".repeat(70_000)), 413, "too_large")
   })
 }
 

@@ -26,6 +26,10 @@ pub fn change_password(member: TestClient, from: Str, to: Str) -> Reply {
   member.post("/password", json.object().put("old_password", from).put("password", to).finish())
 }
 
+pub fn with_key(member: TestClient, key: Str) -> TestClient {
+  member.with_header("idempotency-key", key)
+}
+
 pub fn is_refused(reply: Reply, status: Int, code: Str) -> Bool {
   reply.status() == status and reply.text_at("error") == code
 }

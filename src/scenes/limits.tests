@@ -5,7 +5,7 @@ import server/scenarios { Reply, TestClient, day, kill, start, wait }
 import /src/main { with_server }
 import ./helpers {
   Duel, challenge, has_too_many_challenges, is_refused, move_body, orders_body, sign_up,
-  start_duel_on_fixed_board,
+  start_duel_on_fixed_board, with_key,
 }
 
 with scenarios
@@ -49,7 +49,7 @@ test "a retry of the challenge that took the last place gets its first reply" {
   with_server(() => {
     (cy, _) = (sign_up("cy"), sign_up_rivals(30))
     _ = challenge_rivals(cy, 29)
-    retrying = cy.with_header("idempotency-key", "k")
+    retrying = with_key(cy, "k")
     first = challenge_rival(retrying, 29)
     expect first.status() == 201 and challenge_rival(retrying, 29).body == first.body
   })
@@ -75,34 +75,30 @@ test "when challenges race for the last place, just one gets it" {
   })
 }
 
-fn with_key(member: TestClient, number: Int) -> TestClient {
-  member.with_header("idempotency-key", "key {number}")
-}
-
 test "a member can make 5,000 writes under new keys in a day, and can retry them after that" {
   set_time_limit(5m)
   with_server(() => {
     Duel { ann, bo, path } = start_duel_on_fixed_board()
     (orders, empty) = ("{path}/orders", orders_body(1, ""))
-    first = with_key(bo, 0).put(orders, empty)
+    first = with_key(bo, "key 0").put(orders, empty)
     for number in 1..5_000 {
-      expect with_key(bo, number).put(orders, empty).status() == 200
+      expect with_key(bo, "key {number}").put(orders, empty).status() == 200
     }
 
-    refused = with_key(bo, 5_000).put(orders, orders_body(1, "D:n"))
+    refused = with_key(bo, "key 5000").put(orders, orders_body(1, "D:n"))
     expect is_refused(refused, 429, "too_many")
     expect bo.get(path).body == first.body
     expect bo.put(orders, orders_body(1, "D:n")).status() == 200
-    expect with_key(bo, 0).put(orders, empty).body == first.body
-    moved = with_key(ann, 0).post("{path}/moves", move_body(1, "A:w"))
+    expect with_key(bo, "key 0").put(orders, empty).body == first.body
+    moved = with_key(ann, "key 0").post("{path}/moves", move_body(1, "A:w"))
     expect moved.status() == 200
-    expect with_key(ann, 0).post("{path}/moves", move_body(1, "A:w")).body == moved.body
+    expect with_key(ann, "key 0").post("{path}/moves", move_body(1, "A:w")).body == moved.body
 
     kill()
     start([])
     wait(day - 1h)
-    expect challenge(with_key(bo, 5_000), "ann").status() == 429
+    expect challenge(with_key(bo, "key 5000"), "ann").status() == 429
     wait(1h + 1m)
-    expect challenge(with_key(bo, 5_000), "ann").status() == 201
+    expect challenge(with_key(bo, "key 5000"), "ann").status() == 201
   })
 }

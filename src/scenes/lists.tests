@@ -163,6 +163,22 @@ test "a member's games are listed newest first, a page at a time" {
   })
 }
 
+test "a page has 50 games, unless it asks for 1 to 200" {
+  with_server(() => {
+    (ann, bo) = (sign_up("ann"), sign_up("bo"))
+    for _ in 0..51 { _ = duel_between(ann, bo, "small") }
+    first = page(ann, "")
+    last = page(ann, "from={first.cursor()}")
+    expect first.games.size == 50 and last.games.size == 1
+    expect ann.get("/games?from={first.cursor()}").json_at("next") == "null"
+    expect page(ann, "limit=200").games == first.games + last.games
+    for limit in [0, 201] {
+      reply = ann.get("/games?limit={limit}")
+      expect reply.status() == 400 and reply.text_at("field") == "limit"
+    }
+  })
+}
+
 // Gives Ann seven games, which `numbers` counts from the oldest.
 fn start_seven_games() -> List<Duel> {
   (ann, bo, cy) = (sign_up("ann"), sign_up("bo"), sign_up("cy"))

@@ -5,8 +5,8 @@ import server/scenarios { day, wait }
 import /src/main { with_server }
 import /src/referee { Shown }
 import ./helpers {
-  Duel, advance_body, advance_to_the_end, duel_between, is_refused, move_body, shown, sign_up,
-  start_duel_on_any_board, written,
+  Duel, advance_body, advance_to_the_end, duel_between, is_refused, move_body, orders_body, shown,
+  sign_up, start_duel_on_any_board, with_key, written,
 }
 
 with scenarios
@@ -121,6 +121,19 @@ test "a refused move says why, and doesn't use up the turn" {
   })
 }
 
+test "a name that no pair could have is refused before the turn, but only in a move" {
+  with_server(() => {
+    Duel { bo, path, .. } = start_duel_on_any_board()
+    for route in ["{path}/moves", "{path}/preview"] {
+      expect is_refused(bo.post(route, move_body(1, "Z:d")), 409, "not_your_turn")
+      expect is_refused(bo.post(route, move_body(1, "?:d")), 422, "not_your_pair")
+      expect is_refused(bo.post(route, move_body(1, "d:d")), 422, "not_your_pair")
+    }
+
+    expect is_refused(bo.put("{path}/orders", orders_body(2, "?:d")), 409, "wrong_turn_number")
+  })
+}
+
 test "a preview shows just what the move then does, and saves nothing" {
   with_server(() => {
     Duel { ann, bo, path } = start_duel_on_any_board()
@@ -150,7 +163,7 @@ test "when two moves are sent for one turn, only one is played" {
 test "whatever fails, an acknowledged move is kept, and a retry doesn't play it twice" {
   with_server(() => {
     Duel { ann, bo, path } = start_duel_on_any_board()
-    (body, retrying) = (advance_body(ann.get(path)), ann.with_header("idempotency-key", "k"))
+    (body, retrying) = (advance_body(ann.get(path)), with_key(ann, "k"))
     reply = simulate(() => retrying.post("{path}/moves", body))
     if reply.end is :status(200) { expect ann.get(path).body == reply.body }
     expect retrying.post("{path}/moves", body).status() == 200

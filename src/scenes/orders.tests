@@ -7,7 +7,7 @@ import /src/main { with_server }
 import /src/referee { Shown, ShownDrop, ShownOrders, no_orders }
 import ./helpers {
   Duel, challenge_ann, duel_between, fix_next_board, is_refused, log_in, move_body, moves,
-  orders_body, shown, sign_up, start_duel_on_fixed_board, written,
+  orders_body, shown, sign_up, start_duel_on_fixed_board, with_key, written,
 }
 
 with scenarios
@@ -377,7 +377,7 @@ test "whatever fails, orders that are due at once are each played once" {
     duel = start_duel_on_fixed_board()
     _ = duel.leave(duel.ann, "A:w A:w", at_once: true)
     _ = duel.leave(duel.bo, "D:n D:n", at_once: true)
-    retrying = duel.ann.with_header("idempotency-key", "k")
+    retrying = with_key(duel.ann, "k")
     simulate(() => {
       _ = retrying.post("{duel.path}/moves", move_body(1, "B:e"))
       wait(50ms)
@@ -392,7 +392,7 @@ test "whatever fails, orders that are due at once are each played once" {
 test "orders that are sent again under their key get the first reply, and aren't left twice" {
   with_server(() => {
     duel = start_duel_on_fixed_board()
-    (retrying, body) = (duel.bo.with_header("idempotency-key", "k"), orders_body(1, "D:n", true))
+    (retrying, body) = (with_key(duel.bo, "k"), orders_body(1, "D:n", true))
     first = retrying.put("{duel.path}/orders", body)
     _ = duel.play(duel.ann, "A:w")
     wait(1s)

@@ -8,6 +8,10 @@ import ./helpers { challenge, duel_between, move_body, sign_up }
 
 with scenarios
 
+test "anyone can ask whether the server is up" {
+  with_server(() => { expect anonymous().get("/healthz").status() == 200 })
+}
+
 // Cy has a game of their own against Ann, so there are real replies to compare.
 test "a stranger can't tell that two members have a game" {
   set_time_limit(5m)
