@@ -1,8 +1,18 @@
-// What `State.rules` asks of a change to one game, which went from `was` to `now`.
+// The rules that `State.rules` names, in the same order. Each takes the State `before` and `after`
+// a change, and is followed by its helpers, which judge one game that went from `was` to `now`.
 //
 // These say the rules afresh, and don't call the code that plays a game, so that a mistake there
 // can't hide here too.
 part of state
+
+fn only_players_change_games(before: State, after: State, tx: Tx) -> Bool {
+  after.games.all_changes(before.games, (_, was, now) => match (was, now) {
+    (some(game), _) =>
+      game.seat_of(tx.user_id) is not none or is_service_turn(game, tx) or is_order_due(game, tx)
+    (none, some(game)) => game.tin == tx.user_id
+    (none, none) => true
+  })
+}
 
 // A change that the service makes has no user.
 fn is_service_turn(game: Game, tx: Tx) -> Bool {
@@ -14,6 +24,13 @@ fn is_order_due(game: Game, tx: Tx) -> Bool {
   tx.user_id == "" and game.orders_of(turn.seat).at_once and game.orders_of(turn.seat).is_due
 }
 
+fn games_start_fresh(before: State, after: State) -> Bool {
+  after.games.all_changes(before.games, (_, was, now) => match (was, now) {
+    (none, some(game)) => is_fresh_challenge(game)
+    else => true
+  })
+}
+
 fn is_fresh_challenge(game: Game) -> Bool {
   game.phase is :invited
     and game.copper != game.tin
@@ -23,13 +40,75 @@ fn is_fresh_challenge(game: Game) -> Bool {
     and game.board.pairs.all(pair => pair.laid == 1)
 }
 
+// Only a new game is tested, since older versions saved boards that aren't level.
+fn games_start_level(before: State, after: State) -> Bool {
+  after.games.all_changes(before.games, (_, was, now) => match (was, now) {
+    (none, some(game)) => favors_nobody(game.board)
+    else => true
+  })
+}
+
 // The scores are equal, and so are the twins' bonuses within them.
 fn favors_nobody(board: Board) -> Bool {
   score.total(board, :copper) == score.total(board, :tin)
     and score.has_matching_twins(board, :copper) == score.has_matching_twins(board, :tin)
 }
 
+// Only a new game is tested, since a member keeps any more that an older version let them send.
+fn challenges_are_limited(before: State, after: State) -> Bool {
+  after.games.all_changes(before.games, (_, was, now) => match (was, now) {
+    (none, some(game)) => after.games.count_by(it => it.unanswered, game.tin) <= 30
+    else => true
+  })
+}
+
+fn games_stay_on_record(before: State, after: State) -> Bool {
+  after.games.all_changes(before.games, (_, was, now) => match (was, now) {
+    (some(game), some(next)) =>
+      next.copper == game.copper and next.tin == game.tin and next.history.starts_with(game.history)
+    (some(game), none) => game.phase is :invited
+    (none, _) => true
+  })
+}
+
+fn phases_change_fairly(before: State, after: State, tx: Tx) -> Bool {
+  after.games.all_changes(before.games, (_, was, now) => match (was, now) {
+    (some(game), some(next)) if has_new_moves(game, next) => is_turn_passed(game, next, tx)
+    (some(game), some(next)) => is_phase_chosen(game, next, tx)
+    else => true
+  })
+}
+
 fn has_new_moves(was: Game, now: Game) -> Bool { now.history.size > was.history.size }
+
+// After a move the rival has a whole day, or the mover does if the rival has nothing left to lay.
+fn is_turn_passed(was: Game, now: Game, tx: Tx) -> Bool {
+  :playing(taken) = was.phase else return false
+  match now.phase {
+    :playing(turn) => turn.ends == tx.now + 24h
+      and (turn.seat != taken.seat or not now.board.has_work_for(taken.seat.rival()))
+    :finished => true  // A Game can't be finished unless its board is.
+    :invited | :resigned(_) => false
+  }
+}
+
+// Without a move, a turn and its deadline stay as they are, unless a player accepts or resigns.
+fn is_phase_chosen(was: Game, now: Game, tx: Tx) -> Bool {
+  match (was.phase, now.phase) {
+    (:invited, :playing(turn)) =>
+      tx.user_id == was.copper and turn.seat == :copper and turn.ends == tx.now + 24h
+    (:playing(_), :resigned(:copper)) => tx.user_id == was.copper
+    (:playing(_), :resigned(:tin)) => tx.user_id == was.tin
+    else => now.phase == was.phase
+  }
+}
+
+fn moves_are_in_turn(before: State, after: State, tx: Tx) -> Bool {
+  after.games.all_changes(before.games, (_, was, now) => match (was, now) {
+    (some(game), some(next)) if has_new_moves(game, next) => is_turn_taken(game, next, tx)
+    else => true
+  })
+}
 
 // There's one new move, which says truly whose it is, who played it and when.
 fn is_turn_taken(was: Game, now: Game, tx: Tx) -> Bool {
@@ -43,6 +122,15 @@ fn is_turn_taken(was: Game, now: Game, tx: Tx) -> Bool {
     } else {
       tx.user_id == player and not played.by_order
     }
+}
+
+fn boards_follow_moves(before: State, after: State) -> Bool {
+  after.games.all_changes(before.games, (_, was, now) => match (was, now) {
+    (some(game), some(next)) if has_new_moves(game, next) =>
+      is_laid_as_played(game.board, next.board, next.history[game.history.size])
+    (some(game), some(next)) => next.board == game.board
+    else => true
+  })
 }
 
 // The board has gained one turn's copper on one of the mover's pairs, just as the move says.
@@ -70,26 +158,12 @@ fn has_gained(was: Pair, now: Pair, steps: [Step]) -> Bool {
     }
 }
 
-// Without a move, a turn and its deadline stay as they are, unless a player accepts or resigns.
-fn is_phase_chosen(was: Game, now: Game, tx: Tx) -> Bool {
-  match (was.phase, now.phase) {
-    (:invited, :playing(turn)) =>
-      tx.user_id == was.copper and turn.seat == :copper and turn.ends == tx.now + 24h
-    (:playing(_), :resigned(:copper)) => tx.user_id == was.copper
-    (:playing(_), :resigned(:tin)) => tx.user_id == was.tin
-    else => now.phase == was.phase
-  }
-}
-
-// After a move the rival has a whole day, or the mover does if the rival has nothing left to lay.
-fn is_turn_passed(was: Game, now: Game, tx: Tx) -> Bool {
-  :playing(taken) = was.phase else return false
-  match now.phase {
-    :playing(turn) => turn.ends == tx.now + 24h
-      and (turn.seat != taken.seat or not now.board.has_work_for(taken.seat.rival()))
-    :finished => true  // A Game can't be finished unless its board is.
-    :invited | :resigned(_) => false
-  }
+fn service_follows_orders(before: State, after: State) -> Bool {
+  after.games.all_changes(before.games, (_, was, now) => match (was, now) {
+    (some(game), some(next)) if has_new_moves(game, next) =>
+      is_as_ordered(game, next, next.history[game.history.size])
+    else => true
+  })
 }
 
 // A move by order was the next for its pair, and the service advances only once none is left.
@@ -99,6 +173,14 @@ fn is_as_ordered(was: Game, now: Game, played: Played) -> Bool {
   } else {
     not played.by_service or now.orders_of(played.seat).moves.is_empty()
   }
+}
+
+fn orders_are_kept(before: State, after: State, tx: Tx) -> Bool {
+  after.games.all_changes(before.games, (_, was, now) => match (was, now) {
+    (some(game), some(next)) =>
+      are_orders_kept(game, next, :copper, tx) and are_orders_kept(game, next, :tin, tx)
+    else => true
+  })
 }
 
 // Unless their player leaves new ones, orders change only with that player's move. A pair then
@@ -129,6 +211,13 @@ fn moves_on(orders: Orders, pair: Size) -> List<Move> {
   orders.moves.filter(move => move.pair == pair)
 }
 
+fn orders_fall_due_fairly(before: State, after: State) -> Bool {
+  after.games.all_changes(before.games, (_, was, now) => match (was, now) {
+    (some(game), some(next)) => is_fairly_due(game, next)
+    else => true
+  })
+}
+
 // An order falls due only as a move brings its player's turn, and not if a rival's rerouted them.
 fn is_fairly_due(was: Game, now: Game) -> Bool {
   :playing(turn) = now.phase else return true
@@ -138,4 +227,8 @@ fn is_fairly_due(was: Game, now: Game) -> Bool {
   played.seat == turn.seat or every i, pair in was.board.pairs {
     pair.owner != turn.seat or (i < now.board.pairs.size and now.board.pairs[i].route == pair.route)
   }
+}
+
+fn games_stay_over(before: State, after: State) -> Bool {
+  after.games.all_old_rows(before.games, game => not game.is_over())
 }

@@ -51,122 +51,74 @@ pub const database = saved_state.Database<State>.new()
 pub State is saved_state.Stored {
   keeps_members = true
 
+  // Each rule is a function in rules.stet. A change that broke one would save nothing, and the
+  // `proved require` shows that no route or job makes such a change.
   fn rules(before: State, after: State, edit tx: Tx) {
-    State { games } = after
-
-    by_a_player = games.all_changes(before.games, (_, was, now) => match (was, now) {
-      (some(game), _) =>
-        game.seat_of(tx.user_id) is not none or is_service_turn(game, tx) or is_order_due(game, tx)
-      (none, some(game)) => game.tin == tx.user_id
-      (none, none) => true
-    })
-
-    kept_by_a_player = tx.keeps_rule(
+    by_players = tx.keeps_rule(
       "only its players can change a game, until a turn or an order is due",
-      by_a_player,
+      only_players_change_games(before, after, tx),
     )
-    proved require kept_by_a_player
+    proved require by_players
 
-    starts_fresh = games.all_changes(before.games, (_, was, now) => match (was, now) {
-      (none, some(game)) => is_fresh_challenge(game)
-      else => true
-    })
+    fresh = tx.keeps_rule(
+      "a game begins as a challenge, on a bare board",
+      games_start_fresh(before, after),
+    )
+    proved require fresh
 
-    kept_starts_fresh = tx.keeps_rule("a game begins as a challenge, on a bare board", starts_fresh)
-    proved require kept_starts_fresh
+    level = tx.keeps_rule("a new game starts level", games_start_level(before, after))
+    proved require level
 
-    // Only a new game is tested, since those from before this rule keep their boards.
-    starts_level = games.all_changes(before.games, (_, was, now) => match (was, now) {
-      (none, some(game)) => favors_nobody(game.board)
-      else => true
-    })
+    few_waiting = tx.keeps_rule(
+      "no new challenge leaves its sender with over 30 waiting",
+      challenges_are_limited(before, after),
+    )
+    proved require few_waiting
 
-    kept_starts_level = tx.keeps_rule("a new game starts level", starts_level)
-    proved require kept_starts_level
+    on_record = tx.keeps_rule(
+      "a game, its players and its moves stay on record",
+      games_stay_on_record(before, after),
+    )
+    proved require on_record
 
-    // Again only a new game is tested, since a member who had more before this rule keeps them.
-    few_waiting = games.all_changes(before.games, (_, was, now) => match (was, now) {
-      (none, some(game)) => games.count_by(it => it.unanswered, game.tin) <= 30
-      else => true
-    })
+    fair_phase = tx.keeps_rule(
+      "a turn lasts until a move, a resignation or its deadline",
+      phases_change_fairly(before, after, tx),
+    )
+    proved require fair_phase
 
-    kept_few_waiting =
-      tx.keeps_rule("no new challenge leaves its sender with over 30 waiting", few_waiting)
-    proved require kept_few_waiting
+    in_turn = tx.keeps_rule(
+      "moves are played one at a time, and in turn",
+      moves_are_in_turn(before, after, tx),
+    )
+    proved require in_turn
 
-    on_record = games.all_changes(before.games, (_, was, now) => match (was, now) {
-      (some(game), some(next)) => next.copper == game.copper
-        and next.tin == game.tin
-        and next.history.starts_with(game.history)
-      (some(game), none) => game.phase is :invited
-      (none, _) => true
-    })
+    as_played = tx.keeps_rule(
+      "a board changes only by the move that's recorded",
+      boards_follow_moves(before, after),
+    )
+    proved require as_played
 
-    kept_on_record = tx.keeps_rule("a game, its players and its moves stay on record", on_record)
-    proved require kept_on_record
-
-    fair_phase = games.all_changes(before.games, (_, was, now) => match (was, now) {
-      (some(game), some(next)) if has_new_moves(game, next) => is_turn_passed(game, next, tx)
-      (some(game), some(next)) => is_phase_chosen(game, next, tx)
-      else => true
-    })
-
-    kept_fair_phase =
-      tx.keeps_rule("a turn lasts until a move, a resignation or its deadline", fair_phase)
-    proved require kept_fair_phase
-
-    in_turn = games.all_changes(before.games, (_, was, now) => match (was, now) {
-      (some(game), some(next)) if has_new_moves(game, next) => is_turn_taken(game, next, tx)
-      else => true
-    })
-
-    kept_in_turn = tx.keeps_rule("moves are played one at a time, and in turn", in_turn)
-    proved require kept_in_turn
-
-    as_played = games.all_changes(before.games, (_, was, now) => match (was, now) {
-      (some(game), some(next)) if has_new_moves(game, next) =>
-        is_laid_as_played(game.board, next.board, next.history[game.history.size])
-      (some(game), some(next)) => next.board == game.board
-      else => true
-    })
-
-    kept_as_played = tx.keeps_rule("a board changes only by the move that's recorded", as_played)
-    proved require kept_as_played
-
-    as_ordered = games.all_changes(before.games, (_, was, now) => match (was, now) {
-      (some(game), some(next)) if has_new_moves(game, next) =>
-        is_as_ordered(game, next, next.history[game.history.size])
-      else => true
-    })
-
-    kept_as_ordered = tx.keeps_rule(
+    as_ordered = tx.keeps_rule(
       "the service plays a pair's next order, or advances if none is left",
-      as_ordered,
+      service_follows_orders(before, after),
     )
-    proved require kept_as_ordered
+    proved require as_ordered
 
-    own_orders = games.all_changes(before.games, (_, was, now) => match (was, now) {
-      (some(game), some(next)) =>
-        are_orders_kept(game, next, :copper, tx) and are_orders_kept(game, next, :tin, tx)
-      else => true
-    })
+    own_orders = tx.keeps_rule(
+      "orders come from their player, and keep their starting points",
+      orders_are_kept(before, after, tx),
+    )
+    proved require own_orders
 
-    kept_own_orders =
-      tx.keeps_rule("orders come from their player, and keep their starting points", own_orders)
-    proved require kept_own_orders
+    fairly_due = tx.keeps_rule(
+      "an order falls due only with a new turn, and no rerouting",
+      orders_fall_due_fairly(before, after),
+    )
+    proved require fairly_due
 
-    fairly_due = games.all_changes(before.games, (_, was, now) => match (was, now) {
-      (some(game), some(next)) => is_fairly_due(game, next)
-      else => true
-    })
-
-    kept_fairly_due =
-      tx.keeps_rule("an order falls due only with a new turn, and no rerouting", fairly_due)
-    proved require kept_fairly_due
-
-    stays_over = games.all_old_rows(before.games, game => not game.is_over())
-    kept_stays_over = tx.keeps_rule("a game that's over never changes", stays_over)
-    proved require kept_stays_over
+    stays_over = tx.keeps_rule("a game that's over never changes", games_stay_over(before, after))
+    proved require stays_over
   }
 }
 
