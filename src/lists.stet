@@ -52,5 +52,5 @@ pub fn only_my_unanswered_challenges_count(state: State, member_id: Str, id: Str
   claim result
     == (state.games.row(id) is some(game) and game.phase is :invited and game.tin == member_id)
 
-  state.games.all_with_key(it => it.unanswered, member_id).keys().has(id)
+  state.games.all_with_key(it => it.challenge_from, member_id).keys().has(id)
 }

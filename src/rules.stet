@@ -57,7 +57,7 @@ fn favors_nobody(board: Board) -> Bool {
 // Only a new game is tested, since a member keeps any more that an older version let them send.
 fn challenges_are_limited(before: State, after: State) -> Bool {
   after.games.all_changes(before.games, (_, was, now) => match (was, now) {
-    (none, some(game)) => after.games.count_by(it => it.unanswered, game.tin) <= 30
+    (none, some(game)) => after.games.count_by(it => it.challenge_from, game.tin) <= 30
     else => true
   })
 }

@@ -14,15 +14,19 @@ import ./orders { Orders, Plan }
 import ./pair { Pair, Seat }
 import ./score
 
-const max_challenges = 2_000
-const max_unanswered = 30
+// A member starts a game by sending a challenge, which is a game that hasn't been accepted yet.
+const max_games = 2_000    // that one member has started
+const max_challenges = 30  // that one member has sent, and that are still waiting
 
 data GameIndexes {
   player: store.Index<Text>,
   player_list: store.Index<(Text, Text)>,  // By player, and the `waiting_for` that they're shown.
-  challenger: store.Index<Text>,
-  waiting: store.Index<(Text, Text)>,  // Challenges that have no answer, by challenger and rival.
-  unanswered: store.Index<Text>,       // The same challenges, by challenger alone.
+  started_by: store.Index<Text>,
+
+  // Both of these hold the challenges. The first also keeps a member to one for each rival.
+  challenge_from_to: store.Index<(Text, Text)>,
+  challenge_from: store.Index<Text>,
+
   due: store.Due,
 }
 
@@ -32,10 +36,10 @@ GameIndexes is store.Indexes<Text, Game> {
     @player.add(game.tin)
     @player_list.add((game.copper, game.waiting_for(:copper).name))
     @player_list.add((game.tin, game.waiting_for(:tin).name))
-    @challenger.add(game.tin)
+    @started_by.add(game.tin)
     if game.phase is :invited {
-      @waiting.add_unique((game.tin, game.copper))
-      @unanswered.add(game.tin)
+      @challenge_from_to.add_unique((game.tin, game.copper))
+      @challenge_from.add(game.tin)
     }
 
     @due.add(game.due_at())
@@ -184,17 +188,17 @@ fn State.seated(self, member_id: Str, id: Str) -> Seated {
 
 // Fails unless the member may send this challenge.
 pub fn State.check_challenge(self, member_id: Str, rival_id: Str) {
-  if @games.count_by(it => it.waiting, (member_id, rival_id)) > 0 {
+  if @games.count_by(it => it.challenge_from_to, (member_id, rival_id)) > 0 {
     fail error.conflict("they haven't answered your last challenge", code: "already_challenged")
   }
 
-  if @games.count_by(it => it.challenger, member_id) >= max_challenges {
-    fail error.conflict("a member can start at most {max_challenges} games", code: "too_many_games")
+  if @games.count_by(it => it.started_by, member_id) >= max_games {
+    fail error.conflict("a member can start at most {max_games} games", code: "too_many_games")
   }
 
-  if @games.count_by(it => it.unanswered, member_id) >= max_unanswered {
+  if @games.count_by(it => it.challenge_from, member_id) >= max_challenges {
     fail error.conflict(
-      "a member can have at most {max_unanswered} challenges waiting",
+      "a member can have at most {max_challenges} challenges waiting",
       code: "too_many_challenges",
     )
   }
