@@ -244,6 +244,12 @@ pub fn Game.play_due_order(edit self, now: Moment) {
   }
 }
 
+pub fn Game.is_overdue(self, now: Moment) -> Bool { @phase is :playing(turn) and turn.ends <= now }
+
+pub fn Game.has_order_due(self) -> Bool {
+  @phase is :playing(turn) and @orders_of(turn.seat).is_due
+}
+
 // When the service next has to look at this game. An order is due just after its turn begins, so
 // that two in a row never have the same time, which would look like a job that did nothing.
 pub fn Game.due_at(self) -> Moment? {

@@ -256,9 +256,9 @@ pub fn play_due_turns() {
 
 fn play_due_turn(edit state: State, edit tx: Tx, id: Str) {
   var game = state.games.get(id) else panic("a game that's due is there")
-  if is_service_turn(game, tx) {
+  if game.is_overdue(tx.now) {
     game.play_overdue_turn(tx.now)
-  } else if is_order_due(game, tx) {
+  } else if game.has_order_due() {
     game.play_due_order(tx.now)
   } else {
     return
