@@ -1,4 +1,8 @@
-// A game between two members, as a plain value: whose turn it is, and how the game ends.
+// A game between two members, as a plain value. This file has whose turn it is, a move by hand and
+// how the game ends. Its parts have the players' orders, the turns that the service takes for them,
+// and the terms that the claims use.
+part game_orders, game_spec, service_turns
+
 import server/store
 import ./board { Board, Move }
 import ./orders { Orders, Plan }
@@ -57,10 +61,6 @@ pub fn Game.seat_of(self, member_id: Str) -> Seat? {
 
 pub fn Game.player(self, seat: Seat) -> Str {
   if seat == :copper { @copper } else { @tin }
-}
-
-pub fn Game.orders_of(self, seat: Seat) -> read Orders {
-  if seat == :copper { @copper_orders } else { @tin_orders }
 }
 
 pub fn Game.turn_number(self) -> Int { @history.size + 1 }
@@ -129,23 +129,6 @@ pub fn Game.resign(edit self, seat: Seat) {
   @forget_orders()
 }
 
-// Tries a player's orders on the board as it is. It may be either player's turn.
-pub fn Game.plan(self, seat: Seat, turn_number: Int, wanted: [Move?]) -> Plan {
-  @check_turn_number(turn_number)
-  Plan(turn_number, @board, seat, wanted)
-}
-
-// The plan still fits the board if it's for this turn, since only a move changes a board.
-pub fn Game.leave_orders(edit self, seat: Seat, plan: Plan, at_once: Bool) {
-  claim succeeds == (@phase is :playing(_) and plan.turn_number == @history.size + 1)
-  claim @differs_only_in_orders(old self, seat)
-  claim @orders_of(seat)
-    == if succeeds { Orders { moves: plan.moves, at_once } } else { (old self).orders_of(seat) }
-
-  @check_turn_number(plan.turn_number)
-  @set_orders(seat, Orders { moves: plan.moves, at_once })
-}
-
 // The move names its turn, so that one that's sent twice, or too late, isn't played on another.
 pub fn Game.play(edit self, seat: Seat, turn_number: Int, move: Move, now: Moment) {
   spec is_their_turn =
@@ -170,190 +153,6 @@ pub fn Game.play(edit self, seat: Seat, turn_number: Int, move: Move, now: Momen
   @record(@board.after(seat, move), Played { seat, move, at: now, by_service: false })
 }
 
-// When a player's day has run out, the service plays the first of their orders that the board
-// accepts, or else advances for them. The next day starts now, and not at the missed deadline, so
-// an outage costs nobody more than one turn.
-pub fn Game.play_overdue_turn(edit self, now: Moment) {
-  claim if (old @phase) is :playing(turn) and turn.ends <= now {
-    @history.last() is some(played)
-      and played.seat == turn.seat
-      and played.at == now
-      and played.by_service
-      and @follows(old self, played)
-      and if played.by_order {
-        (old self).orders_of(turn.seat).has_next(played.move)
-      } else {
-        @is_advanced(old self, played) and @orders_of(turn.seat).moves.is_empty()
-      }
-  } else {
-    self == old self
-  }
-
-  // An order along a held route can't be refused, so if it's the first, it's played.
-  claim if (old @phase) is :playing(turn)
-      and turn.ends <= now
-      and (old self).orders_of(turn.seat).moves.first() is some(first)
-      and (old @board).may_lay(turn.seat, first)
-      and (old @board).pairs[first.pair].holds(first.steps) {
-    @history.last() is some(played) and played.by_order and played.move == first
-  }
-
-  :playing(turn) = @phase else return
-  if now < turn.ends { return }
-  while not @orders_of(turn.seat).moves.is_empty() {
-    invariant @differs_only_in_orders(old self, turn.seat)
-    invariant @orders_of(turn.seat).has_whole_pairs_of((old self).orders_of(turn.seat))
-
-    move = copy @orders_of(turn.seat).moves[0]
-    @play_order(turn.seat, move, now) catch why {
-      @set_orders(turn.seat, @orders_of(turn.seat).dropping(move.pair, why))
-      continue
-    }
-
-    return
-  }
-
-  @advance_for(turn.seat, now)
-}
-
-// Plays the order that a new turn has made due. If the board refuses it, nothing is dropped, and
-// the player has the rest of their day.
-pub fn Game.play_due_order(edit self, now: Moment) {
-  claim if (old @phase) is :playing(turn) and (old self).orders_of(turn.seat).is_due {
-    had = (old self).orders_of(turn.seat)
-    order = Played {
-      seat: turn.seat,
-      move: had.moves[0],
-      at: now,
-      by_service: true,
-      by_order: true,
-    }
-
-    @follows(old self, order)
-      or (@differs_only_in_orders(old self, turn.seat)
-        and @orders_of(turn.seat) == Orders { ..had, is_due: false })
-  } else {
-    self == old self
-  }
-
-  :playing(turn) = @phase else return
-  orders = copy @orders_of(turn.seat)
-  if not orders.is_due { return }
-  @play_order(turn.seat, orders.moves[0], now) catch _ {
-    @set_orders(turn.seat, Orders { ..orders, is_due: false })
-  }
-}
-
-pub fn Game.is_overdue(self, now: Moment) -> Bool { @phase is :playing(turn) and turn.ends <= now }
-
-pub fn Game.has_order_due(self) -> Bool {
-  @phase is :playing(turn) and @orders_of(turn.seat).is_due
-}
-
-// When the service next has to look at this game. An order is due just after its turn begins, so
-// that two in a row never have the same time, which would look like a job that did nothing.
-pub fn Game.due_at(self) -> Moment? {
-  :playing(turn) = @phase else return none
-  if @orders_of(turn.seat).is_due { turn.ends - turn_time + 1ms } else { turn.ends }
-}
-
-fn Game.play_order(edit self, seat: Seat, move: Move, now: Moment) {
-  claim if succeeds {
-    @follows(old self, Played { seat, move, at: now, by_service: true, by_order: true })
-  } else {
-    self == old self
-  }
-
-  @record(@board.after(seat, move), Played {
-    seat,
-    move,
-    at: now,
-    by_service: true,
-    by_order: true,
-  })
-}
-
-fn Game.advance_for(edit self, seat: Seat, now: Moment) {
-  proved require @board.has_work_for(seat)
-  claim @history.last() is some(played)
-    and played == Played { seat, move: played.move, at: now, by_service: true }
-    and @follows(old self, played)
-    and @is_advanced(old self, played)
-  claim if (old self).orders_of(seat).moves.is_empty() { @orders_of(seat).moves.is_empty() }
-  claim never panics
-
-  pair = @board.pairs.find_where(pair => pair.owner == seat and not pair.is_finished())
-    else panic("the player to move has a pair to finish")
-  played = Played { seat, move: @board.advance(pair), at: now, by_service: true }
-  @record(@board.after_advance(pair), played)
-}
-
-// The move went as far as it could along the player's first unfinished pair, and changed no route.
-spec fn Game.is_advanced(self, was: Game, played: Played) -> Bool {
-  played.move.pair < was.board.pairs.size
-    and not was.board.pairs[played.move.pair].is_finished()
-    and played.move == was.board.advance(played.move.pair)
-    and not was.board.pairs[..played.move.pair].any(pair => is_work_for(pair, played.seat))
-    and @board.pairs.size == was.board.pairs.size
-    and every i, pair in was.board.pairs { @board.pairs[i].route == pair.route }
-}
-
-// Exactly one more move has been played, which is this one, and the turn has passed on.
-spec fn Game.follows(self, was: Game, played: Played) -> Bool {
-  @copper == was.copper
-    and @tin == was.tin
-    and was.board.may_lay(played.seat, played.move)
-    and @board.is_result_of(was.board, played.move)
-    and @history == was.history + [played]
-    and @has_passed_turn(played)
-    and @has_passed_orders(was, played.seat)
-    and (@is_over() or @orders_of(played.seat).is_rest_of(was.orders_of(played.seat), played.move))
-}
-
-// The rival keeps their orders. The next player's first is due if they asked for `at_once`, unless
-// the rival's move has rerouted them. A game that's over has no orders.
-spec fn Game.has_passed_orders(self, was: Game, mover: Seat) -> Bool {
-  :playing(turn) = @phase else return @copper_orders == Orders {} and @tin_orders == Orders {}
-  (had, has) = (was.orders_of(mover.rival()), @orders_of(mover.rival()))
-  next = @orders_of(turn.seat)
-  has.moves == had.moves
-    and has.at_once == had.at_once
-    and has.dropped == had.dropped
-    and next.is_due
-      == (next.at_once
-        and next.moves.size > 0
-        and (turn.seat == mover or @board.has_routes_of(was.board, turn.seat)))
-}
-
-// The mover goes again only if nobody else has a pair to finish.
-spec fn Game.has_passed_turn(self, played: Played) -> Bool {
-  unfinished = @board.pairs.filter(pair => pair.laid < pair.route.size)
-  if unfinished.size == 0 { return @phase is :finished }
-  @phase is :playing(turn)
-    and @is_turn_of(turn.seat, from: played.at)
-    and (turn.seat == played.seat) == unfinished.all(pair => pair.owner == played.seat)
-}
-
-// This player has a whole day to move.
-spec fn Game.is_turn_of(self, seat: Seat, from: Moment) -> Bool {
-  @phase is :playing(turn) and turn.seat == seat and turn.ends == from + 24h
-}
-
-spec fn Game.differs_only_in_phase(self, was: Game) -> Bool {
-  @copper == was.copper and @tin == was.tin and @board == was.board and @history == was.history
-}
-
-// All is as it was, apart from this player's orders.
-pub spec fn Game.differs_only_in_orders(self, was: Game, seat: Seat) -> Bool {
-  @differs_only_in_phase(was)
-    and @phase == was.phase
-    and @orders_of(seat.rival()) == was.orders_of(seat.rival())
-}
-
-spec fn is_work_for(pair: Pair, seat: Seat) -> Bool {
-  pair.owner == seat and pair.laid < pair.route.size
-}
-
 fn Game.current_turn(self) -> Turn {
   match @phase {
     :playing(turn) => turn
@@ -365,15 +164,6 @@ fn Game.current_turn(self) -> Turn {
 fn Game.check_turn_number(self, turn_number: Int) {
   _ = @current_turn()
   if turn_number != @turn_number() { fail OutOfTurn.wrong_turn_number }
-}
-
-fn Game.set_orders(edit self, seat: Seat, take orders: Orders) {
-  if seat == :copper { @copper_orders = orders } else { @tin_orders = orders }
-}
-
-fn Game.forget_orders(edit self) {
-  @copper_orders = Orders {}
-  @tin_orders = Orders {}
 }
 
 // Players alternate, and once one has finished all their pairs, the other takes every turn.

@@ -1,0 +1,32 @@
+// Each player's orders within a game. service_turns.stet plays them.
+part of game
+
+pub fn Game.orders_of(self, seat: Seat) -> read Orders {
+  if seat == :copper { @copper_orders } else { @tin_orders }
+}
+
+// Tries a player's orders on the board as it is. It may be either player's turn.
+pub fn Game.plan(self, seat: Seat, turn_number: Int, wanted: [Move?]) -> Plan {
+  @check_turn_number(turn_number)
+  Plan(turn_number, @board, seat, wanted)
+}
+
+// The plan still fits the board if it's for this turn, since only a move changes a board.
+pub fn Game.leave_orders(edit self, seat: Seat, plan: Plan, at_once: Bool) {
+  claim succeeds == (@phase is :playing(_) and plan.turn_number == @history.size + 1)
+  claim @differs_only_in_orders(old self, seat)
+  claim @orders_of(seat)
+    == if succeeds { Orders { moves: plan.moves, at_once } } else { (old self).orders_of(seat) }
+
+  @check_turn_number(plan.turn_number)
+  @set_orders(seat, Orders { moves: plan.moves, at_once })
+}
+
+fn Game.set_orders(edit self, seat: Seat, take orders: Orders) {
+  if seat == :copper { @copper_orders = orders } else { @tin_orders = orders }
+}
+
+fn Game.forget_orders(edit self) {
+  @copper_orders = Orders {}
+  @tin_orders = Orders {}
+}
