@@ -138,7 +138,7 @@ pub fn Game.play(edit self, seat: Seat, turn_number: Int, move: Move, now: Momen
   }
 
   claim if succeeds and not @is_over() {
-    @orders_of(seat).is_left_by(move, (old self).orders_of(seat))
+    @orders_of(seat).is_exact_rest_of((old self).orders_of(seat), move)
   }
 
   claim if fails { self == old self }
@@ -166,34 +166,27 @@ fn Game.check_turn_number(self, turn_number: Int) {
   if turn_number != @turn_number() { fail OutOfTurn.wrong_turn_number }
 }
 
-// Players alternate, and once one has finished all their pairs, the other takes every turn.
+// Every move ends here, whoever played it. `board` is what the move has left.
 fn Game.record(edit self, take board: Board, take played: Played) {
   spec mover = (old played).seat
   spec move = (old played).move
   claim @copper == old @copper and @tin == old @tin
   claim @board == old board and @history == old @history + [old played]
   claim @has_passed_turn(old played) and @has_passed_orders(old self, mover)
-  claim @is_over() or @orders_of(mover).is_rest_of((old self).orders_of(mover), move)
-  claim @is_over() or @orders_of(mover).is_left_by(move, (old self).orders_of(mover))
+  claim @is_over() or @orders_of(mover).is_exact_rest_of((old self).orders_of(mover), move)
   claim if (old self).orders_of(mover).moves.is_empty() { @orders_of(mover).moves.is_empty() }
 
-  rival = played.seat.rival()
-  seat = if board.has_work_for(rival) { rival } else { played.seat }
-  @set_orders(played.seat, @orders_of(played.seat).after(played.move))
-
-  // A player whom the rival has just rerouted gets their day to think again.
-  is_rerouted = seat == rival and not board.has_routes_of(@board, seat)
-  next = @orders_of(seat)
-  is_due = next.at_once and not next.moves.is_empty() and not is_rerouted
-  @set_orders(seat, Orders { ..next, is_due })
-
-  @phase = if board.is_finished() {
-    :finished
-  } else {
-    :playing(Turn { seat, ends: played.at + turn_time })
-  }
-
+  phase = phase_after(played, board)
+  if phase is :playing(turn) { @pass_orders(played, board, turn.seat) } else { @forget_orders() }
+  @phase = phase
   @board = board
   @history.push(played)
-  if @is_over() { @forget_orders() }
+}
+
+// Players alternate, and once one has finished all their pairs, the other takes every turn.
+fn phase_after(played: Played, board: Board) -> Phase {
+  if board.is_finished() { return :finished }
+  rival = played.seat.rival()
+  seat = if board.has_work_for(rival) { rival } else { played.seat }
+  :playing(Turn { seat, ends: played.at + turn_time })
 }

@@ -22,6 +22,13 @@ pub fn Game.leave_orders(edit self, seat: Seat, plan: Plan, at_once: Bool) {
   @set_orders(seat, Orders { moves: plan.moves, at_once })
 }
 
+// Brings the orders up to date for a move that's about to leave `board`, and give `next` the turn.
+fn Game.pass_orders(edit self, played: Played, board: Board, next: Seat) {
+  @set_orders(played.seat, @orders_of(played.seat).after(played.move))
+  is_rerouted = next != played.seat and not board.has_routes_of(@board, next)
+  @set_orders(next, @orders_of(next).on_new_turn(is_rerouted))
+}
+
 fn Game.set_orders(edit self, seat: Seat, take orders: Orders) {
   if seat == :copper { @copper_orders = orders } else { @tin_orders = orders }
 }

@@ -11,7 +11,8 @@ spec fn Game.follows(self, was: Game, played: Played) -> Bool {
     and @history == was.history + [played]
     and @has_passed_turn(played)
     and @has_passed_orders(was, played.seat)
-    and (@is_over() or @orders_of(played.seat).is_rest_of(was.orders_of(played.seat), played.move))
+    and (@is_over()
+      or @orders_of(played.seat).is_partial_rest_of(was.orders_of(played.seat), played.move))
 }
 
 // The mover goes again only if nobody else has a pair to finish.

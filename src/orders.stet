@@ -27,36 +27,30 @@ pub spec fn Orders.has_whole_pairs_of(self, was: Orders) -> Bool {
   @at_once == was.at_once and every pair: Size { @on(pair).size == 0 or @on(pair) == was.on(pair) }
 }
 
-// The same, once `played` has been laid. So whatever is left starts where it was meant to.
-pub spec fn Orders.is_rest_of(self, was: Orders, played: Move) -> Bool {
-  @at_once == was.at_once and every pair: Size {
-    @on(pair).size == 0
-      or if pair == played.pair {
-        was.has_next(played) and @on(pair) == was.on(pair)[1..]
-      } else {
-        @on(pair) == was.on(pair)
-      }
-  }
+// What a move leaves of a pair's orders. It uses up its own pair's first, or else cancels that
+// pair's, so whatever is left starts where it was meant to.
+pub spec fn Orders.rest_on(self, pair: Size, played: Move) -> [Move] {
+  if pair != played.pair { return @on(pair) }
+  if @has_next(played) { @on(pair)[1..] } else { [] }
 }
 
-// The move has used up its pair's first order, or else cancelled that pair's, and no others.
-pub spec fn Orders.is_left_by(self, played: Move, was: Orders) -> Bool {
-  every pair: Size {
-    if pair != played.pair {
-      @on(pair) == was.on(pair)
-    } else if was.has_next(played) {
-      @on(pair) == was.on(pair)[1..]
-    } else {
-      @on(pair).size == 0
-    }
+// Every pair has just what the move leaves it.
+pub spec fn Orders.is_exact_rest_of(self, was: Orders, played: Move) -> Bool {
+  @at_once == was.at_once and every pair: Size { @on(pair) == was.rest_on(pair, played) }
+}
+
+// This says less: a pair may have nothing instead, as when an overdue turn dropped its orders.
+pub spec fn Orders.is_partial_rest_of(self, was: Orders, played: Move) -> Bool {
+  @at_once == was.at_once and every pair: Size {
+    @on(pair).size == 0 or @on(pair) == was.rest_on(pair, played)
   }
 }
 
 // The orders that are left once their player has made this move, by hand or by order. If it isn't
 // its pair's first order, the pair's others would start from the wrong point, so they all go.
 pub fn Orders.after(self, played: Move) -> Orders {
-  claim result.is_left_by(played, self)
-  claim result.at_once == @at_once and result.dropped == @dropped and not result.is_due
+  claim result.is_exact_rest_of(self, played)
+  claim result.dropped == @dropped and not result.is_due
   claim result.moves.size <= @moves.size
 
   var moves = copy @moves
@@ -67,6 +61,12 @@ pub fn Orders.after(self, played: Move) -> Orders {
   }
 
   Orders { ..self, moves, is_due: false }
+}
+
+// The orders as their player's turn begins. One whom the rival has just rerouted gets their day to
+// think again.
+pub fn Orders.on_new_turn(self, is_rerouted: Bool) -> Orders {
+  Orders { ..self, is_due: @at_once and not @moves.is_empty() and not is_rerouted }
 }
 
 // The orders that are left once the board has refused this pair's first one.

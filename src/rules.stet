@@ -198,7 +198,9 @@ fn are_orders_kept(was: Game, now: Game, seat: Seat, tx: Tx) -> Bool {
 }
 
 fn is_still_in_step(had: Orders, has: Orders, pair: Size, played: Move) -> Bool {
-  claim if has.is_rest_of(had, played) and has.moves.any(move => move.pair == pair) { result }
+  claim if has.is_partial_rest_of(had, played) and has.moves.any(move => move.pair == pair) {
+    result
+  }
 
   (before, left) = (moves_on(had, pair), moves_on(has, pair))
   if pair != played.pair { return before == left }
