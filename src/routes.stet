@@ -3,14 +3,16 @@ import error
 import json { Json }
 import server/http { Created, Reply, Request, Response, SignedIn }
 import server/members { Members }
+import server/saved_state { Tx }
 import server/verbs { Verbs }
 import ./board { Move, Refusal }
 import ./deal { BoardSize }
 import ./diagram
 import ./game { OutOfTurn, WaitingFor }
 import ./grid { Step }
-import ./orders { BadOrders, Plan, max_orders }
-import ./state { Seated, database }
+import ./orders { Plan }
+import ./refusals { as_errors, refused }
+import ./state { Seated, State, database }
 import ./views { GameView, Summary }
 
 pub fn add_routes(edit router: http.Router<Text>) {
@@ -85,24 +87,18 @@ fn draw(caller: SignedIn<Text>, id: Str) -> Response {
 }
 
 fn accept(caller: SignedIn<Text>, request: Request, id: Str) -> Response {
-  database.write(request, caller, (state, tx) => {
-    seated = state.accept(tx, id) catch OutOfTurn(why) { fail conflict(why) }
-    http.json_of(200, view(seated, tx.members))
-  })
+  write_game(request, caller, (state, tx) => state.accept(tx, id))
 }
 
 fn call_off(caller: SignedIn<Text>, request: Request, id: Str) -> Response {
   database.write(request, caller, (state, tx) => {
-    state.call_off(tx, id) catch OutOfTurn(why) { fail conflict(why) }
+    as_errors(() => state.call_off(tx, id))
     http.empty(204)
   })
 }
 
 fn resign(caller: SignedIn<Text>, request: Request, id: Str) -> Response {
-  database.write(request, caller, (state, tx) => {
-    seated = state.resign(tx, id) catch OutOfTurn(why) { fail conflict(why) }
-    http.json_of(200, view(seated, tx.members))
-  })
+  write_game(request, caller, (state, tx) => state.resign(tx, id))
 }
 
 data NewMove is Json { turn: Int, pair: Text, steps: List<Step> }
@@ -120,13 +116,7 @@ fn try_move(caller: SignedIn<Text>, request: Request, id: Str, new: NewMove) -> 
   (seated, move, now) = (database.state().game_for(caller, id), new.move(), Clock.now())
   request.compute(() => {
     var game = copy seated.game
-    game.play(seated.seat, new.turn, move, now) catch e {
-      match e {
-        Refusal(why) => fail refused(why)
-        OutOfTurn(why) => fail conflict(why)
-      }
-    }
-
+    as_errors(() => game.play(seated.seat, new.turn, move, now))
     Seated { ..seated, game }
   })
 }
@@ -136,17 +126,7 @@ fn play(caller: SignedIn<Text>, request: Request, id: Str, new: NewMove) -> Resp
   // up no other writer. The change judges whose turn it is, so that a retry gets its first reply.
   _ = try_move(caller, request, id, new) catch error.Error { status: 409, .. } {}
 
-  database.write(request, caller, (state, tx) => {
-    seated = state.play(tx, id, new.turn, new.move()) catch e {
-      match e {
-        Refusal(why) => fail refused(why)
-        OutOfTurn(why) => fail conflict(why)
-        error.Error(other) => fail other
-      }
-    }
-
-    http.json_of(200, view(seated, tx.members))
-  })
+  write_game(request, caller, (state, tx) => state.play(tx, id, new.turn, new.move()))
 }
 
 data NewOrder { pair: Text, steps: List<Step> }
@@ -156,12 +136,7 @@ fn NewOrder.move(self) -> Move? { Move { pair: try views.pair_named(@pair), step
 
 fn try_orders(request: Request, seated: Seated, new: NewOrders) -> Plan {
   request.compute(() => {
-    seated.game.plan(seated.seat, new.turn, new.moves.map(NewOrder.move)) catch e {
-      match e {
-        BadOrders(why) => fail bad_orders(why)
-        OutOfTurn(why) => fail conflict(why)
-      }
-    }
+    as_errors(() => seated.game.plan(seated.seat, new.turn, new.moves.map(NewOrder.move)))
   })
 }
 
@@ -169,7 +144,7 @@ fn try_orders(request: Request, seated: Seated, new: NewOrders) -> Plan {
 fn preview_orders(caller: SignedIn<Text>, request: Request, id: Str, new: NewOrders) -> GameView {
   var seated = database.state().game_for(caller, id)
   plan = try_orders(request, seated, new)
-  seated.game.leave_orders(seated.seat, plan, new.at_once) catch why { fail conflict(why) }
+  as_errors(() => seated.game.leave_orders(seated.seat, plan, new.at_once))
   views.show_on(plan.board, id, seated.game, seated.seat, database.members())
 }
 
@@ -181,43 +156,18 @@ fn leave_orders(caller: SignedIn<Text>, request: Request, id: Str, new: NewOrder
     return database.write(request, caller, (_, _) => fail refusal)
   }
 
+  write_game(request, caller, (state, tx) => state.leave_orders(tx, id, plan, new.at_once))
+}
+
+// Saves a change to a game, and replies with that game.
+fn write_game(
+  request: Request,
+  caller: SignedIn<Text>,
+  change: pure fn(edit State, Tx) -> Seated fails Refusal | OutOfTurn | error.Error,
+) -> Response {
   database.write(request, caller, (state, tx) => {
-    left = state.leave_orders(tx, id, plan, new.at_once) catch OutOfTurn(why) { fail conflict(why) }
-    http.json_of(200, view(left, tx.members))
+    http.json_of(200, view(as_errors(() => change(edit state, tx)), tx.members))
   })
-}
-
-fn bad_orders(bad: BadOrders) -> error.Error {
-  match bad {
-    :too_many =>
-      error.new(422, "you can leave at most {max_orders} orders", code: "too_many_orders")
-    :refused(position, why) => error.with_field(refused(why), "moves[{position}]")
-  }
-}
-
-fn refused(why: Refusal) -> error.Error {
-  reason: error.Sentence = match why {
-    :not_your_pair => "you have no pair of that name"
-    :pair_is_finished => "a track ends at its second pad"
-    :not_one_turn => "a turn is one to three steps of track, or one hole"
-    :off_the_board => "that leaves the board"
-    :touches_copper => "that touches a pad, a track or a hole"
-    :no_way_to_finish => "no way was found to finish every pair after that"
-  }
-
-  error.new(422, reason, code: "{why}")
-}
-
-fn conflict(why: OutOfTurn) -> error.Error {
-  reason: error.Sentence = match why {
-    :not_started => "the challenge hasn't been accepted"
-    :already_started => "the challenge has already been accepted"
-    :game_is_over => "the game is over"
-    :not_your_turn => "it's your rival's turn"
-    :wrong_turn_number => "that isn't the number of the current turn"
-  }
-
-  error.conflict(reason, code: "{why}")
 }
 
 fn view(seated: Seated, everyone: Members) -> GameView {
