@@ -1,4 +1,12 @@
 // The routes for games.
+//
+// `challenge`, `play` and `leave_orders` have slow work, which is dealing a board or searching for
+// routes. Each does it by `compute`, before its write, so that it holds up no other writer.
+//
+// But only the write looks at the idempotency key. So a refusal that a retry could meet, such as
+// `already_challenged` or `wrong_turn_number`, has to come from there, or the retry wouldn't get
+// its first reply. A challenge or orders that were refused have no board or plan to write, so they
+// call `refuse_in_write`. A move needs nothing from its trial, so its real write judges it again.
 import error
 import json { Json }
 import server/http { Created, Reply, Request, Response, SignedIn }
@@ -10,7 +18,7 @@ import ./deal { BoardSize }
 import ./diagram
 import ./game { OutOfTurn, WaitingFor }
 import ./grid { Step }
-import ./orders { Plan }
+import ./orders { BadOrders, Plan }
 import ./refusals { as_errors, refused }
 import ./state { Seated, State, database }
 import ./views { GameView, Summary }
@@ -32,14 +40,10 @@ pub fn add_routes(edit router: http.Router<Text>) {
 data Challenge is Json { rival: Text, size: BoardSize = :medium }
 
 fn challenge(caller: SignedIn<Text>, request: Request, wanted: Challenge) -> Response {
-  // Dealing takes longest, so a challenge is first tried without a board. A refusal is still sent
-  // from the change, so that a retry gets its first reply.
-  try_challenge(caller, wanted) catch refusal {
-    return database.write(request, caller, (_, _) => fail refusal)
-  }
-
+  // A challenge that would be refused isn't dealt a board.
+  try_challenge(caller, wanted) catch refusal { return refuse_in_write(request, caller, refusal) }
   seed = Random.below(Int.max_value())
-  board = request.compute(() => deal.deal(wanted.size, seed))
+  board = compute(request, () => deal.deal(wanted.size, seed))
   database.write(request, caller, (state, tx) => {
     seated = state.challenge(edit tx, wanted.rival_id(tx.user_id, tx.members), board)
     Created(view(seated, tx.members)).respond()
@@ -109,24 +113,25 @@ fn NewMove.move(self) -> Move {
 
 // Shows the game as a move would leave it, and saves nothing.
 fn preview(caller: SignedIn<Text>, request: Request, id: Str, new: NewMove) -> GameView {
-  view(try_move(caller, request, id, new), database.members())
+  (seated, move, now) = (database.state().game_for(caller, id), new.move(), Clock.now())
+  view(compute(request, () => try_move(seated, new.turn, move, now)), database.members())
 }
 
-fn try_move(caller: SignedIn<Text>, request: Request, id: Str, new: NewMove) -> Seated {
-  (seated, move, now) = (database.state().game_for(caller, id), new.move(), Clock.now())
-  request.compute(() => {
-    var game = copy seated.game
-    as_errors(() => game.play(seated.seat, new.turn, move, now))
-    Seated { ..seated, game }
-  })
+fn try_move(seated: Seated, turn_number: Int, move: Move, now: Moment) -> Seated {
+  var game = copy seated.game
+  game.play(seated.seat, turn_number, move, now)
+  Seated { ..seated, game }
 }
 
 fn play(caller: SignedIn<Text>, request: Request, id: Str, new: NewMove) -> Response {
-  // A search that fails takes longest, and can be repeated at will, so run it first where it holds
-  // up no other writer. The change judges whose turn it is, so that a retry gets its first reply.
-  _ = try_move(caller, request, id, new) catch error.Error { status: 409, .. } {}
+  // A search that fails takes longest, and can be repeated at will, so the board's refusal is sent
+  // from here. A retry can't meet one, since its turn has passed.
+  (seated, move, now) = (database.state().game_for(caller, id), new.move(), Clock.now())
+  compute(request, () => {
+    _ = try_move(seated, new.turn, move, now) catch OutOfTurn(_) {}
+  })
 
-  write_game(request, caller, (state, tx) => state.play(tx, id, new.turn, new.move()))
+  write_game(request, caller, (state, tx) => state.play(tx, id, new.turn, move))
 }
 
 data NewOrder { pair: Text, steps: List<Step> }
@@ -134,29 +139,39 @@ data NewOrders is Json { turn: Int, at_once: Bool = false, moves: List<NewOrder>
 
 fn NewOrder.move(self) -> Move? { Move { pair: try views.pair_named(@pair), steps: @steps } }
 
-fn try_orders(request: Request, seated: Seated, new: NewOrders) -> Plan {
-  request.compute(() => {
-    as_errors(() => seated.game.plan(seated.seat, new.turn, new.moves.map(NewOrder.move)))
-  })
+fn try_orders(seated: Seated, new: NewOrders) -> Plan {
+  seated.game.plan(seated.seat, new.turn, new.moves.map(NewOrder.move))
 }
 
 // Shows the game with these orders, and the pairs and scores that they would leave. Saves nothing.
 fn preview_orders(caller: SignedIn<Text>, request: Request, id: Str, new: NewOrders) -> GameView {
   var seated = database.state().game_for(caller, id)
-  plan = try_orders(request, seated, new)
+  plan = compute(request, () => try_orders(seated, new))
   as_errors(() => seated.game.leave_orders(seated.seat, plan, new.at_once))
   views.show_on(plan.board, id, seated.game, seated.seat, database.members())
 }
 
 fn leave_orders(caller: SignedIn<Text>, request: Request, id: Str, new: NewOrders) -> Response {
-  // Each order may need a search, so they're tried where they hold up no other writer. A refusal
-  // is still sent from the change, so that a retry gets its first reply after the turn has passed.
   seated = database.state().game_for(caller, id)
-  plan = try_orders(request, seated, new) catch refusal {
-    return database.write(request, caller, (_, _) => fail refusal)
+  plan = compute(request, () => try_orders(seated, new)) catch refusal {
+    return refuse_in_write(request, caller, refusal)
   }
 
   write_game(request, caller, (state, tx) => state.leave_orders(tx, id, plan, new.at_once))
+}
+
+// Does slow work while other requests go on.
+fn compute<R: Copy + Owned>(
+  request: Request,
+  work: pure fn() -> R fails Refusal | OutOfTurn | BadOrders,
+) -> R {
+  request.compute(() => as_errors(work))
+}
+
+// Sends the refusal, unless the request's key has an answer of its own, such as a retry's first
+// reply or `key_reused`.
+fn refuse_in_write(request: Request, caller: SignedIn<Text>, refusal: error.Error) -> Response {
+  database.write(request, caller, (_, _) => fail refusal)
 }
 
 // Saves a change to a game, and replies with that game.
