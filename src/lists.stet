@@ -1,5 +1,4 @@
-// Proves which of a member's four lists has each game, and which games count as their unanswered
-// challenges. Nothing calls this code.
+// Proves which of a member's four lists has each game. Nothing calls this code.
 part of state
 
 // A game is in just the list that it names to each player, and in none of anyone else's. Its
@@ -17,40 +16,23 @@ pub fn each_game_is_in_its_own_list(
   state.list_of(member_id, list).reversed().keys().has(id)
 }
 
-// This doesn't call `waiting_for`, or a mistake there would change the rule along with the code.
 pub fn no_game_that_needs_me_is_missed(state: State, member_id: Str, id: Str) -> Bool {
-  claim if state.games.row(id) is some(game) and needs(game, member_id) { result }
-
-  state.list_of(member_id, :you).reversed().keys().has(id)
-}
-
-// This doesn't call it either, but asks the board what the first order would really get.
-pub fn no_blocked_order_hides_a_game(state: State, id: Str) -> Bool {
   claim result
 
   game = state.games.get(id) else return true
-  :playing(turn) = game.phase else return true
-  first = game.orders_of(turn.seat).moves.first() else return true
-  _ = game.board.after(turn.seat, first) catch why {
-    return why != :touches_copper
-      or state.list_of(game.player(turn.seat), :you).reversed().keys().has(id)
-  }
-
-  true
+  not needs(game, member_id) or state.list_of(member_id, :you).reversed().keys().has(id)
 }
 
-spec fn needs(game: Game, member_id: Str) -> Bool {
+// This doesn't call `waiting_for`, or a mistake there would change the rule along with the code. It
+// asks the board what the first order would really get.
+inline fn needs(game: Game, member_id: Str) -> Bool {
   match game.phase {
     :invited => game.copper == member_id
-    :playing(turn) =>
-      game.player(turn.seat) == member_id and game.orders_of(turn.seat).moves.size == 0
-    :finished | :resigned(_) => false
+    :playing(turn) if game.player(turn.seat) == member_id => {
+      first = game.orders_of(turn.seat).moves.first() else return true
+      _ = game.board.after(turn.seat, first) catch why { return why == :touches_copper }
+      false
+    }
+    :playing(_) | :finished | :resigned(_) => false
   }
-}
-
-pub fn only_my_unanswered_challenges_count(state: State, member_id: Str, id: Str) -> Bool {
-  claim result
-    == (state.games.row(id) is some(game) and game.phase is :invited and game.tin == member_id)
-
-  state.games.all_with_key(it => it.challenge_from, member_id).keys().has(id)
 }

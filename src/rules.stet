@@ -62,6 +62,14 @@ fn challenges_are_limited(before: State, after: State) -> Bool {
   })
 }
 
+// Proves that the index which that rule counts by has the right games. Nothing calls this.
+pub fn only_my_unanswered_challenges_count(state: State, member_id: Str, id: Str) -> Bool {
+  claim result
+    == (state.games.row(id) is some(game) and game.phase is :invited and game.tin == member_id)
+
+  state.games.all_with_key(it => it.challenge_from, member_id).keys().has(id)
+}
+
 fn games_stay_on_record(before: State, after: State) -> Bool {
   after.games.all_changes(before.games, (_, was, now) => match (was, now) {
     (some(game), some(next)) =>
