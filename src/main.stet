@@ -10,10 +10,13 @@ import server/http
 import server/members
 import server/saved_state
 import ./accounts
-import ./ending
 import ./routes
-import ./secrecy
 import ./state { database }
+
+// These two are only proofs, which nothing calls. They're imported so that proving or releasing
+// this file alone covers them too.
+import ./ending
+import ./secrecy
 
 fn add_routes(edit router: http.Router<Text>) {
   accounts.add_routes(edit router)
