@@ -1,27 +1,12 @@
 // Held routes decide scores, and the claims allow any that are sound. So these test that the
 // service's choice of routes favors neither seat.
 import random { Rng }
-import ./board { Board, Move, Refusal }
+import ./board { Board, Move }
 import ./deal { BoardSize }
-import ./grid { Step }
 import ./pair { Pair, Seat }
+import ./random_moves { accepted, plausible_move }
 import ./score
 import ./sketch { board_with }
-
-// An advance, or a move that may leave the held route and may be refused.
-fn random_move(now: Board, seat: Seat, edit rng: Rng) -> Move {
-  loop {
-    pair = rng.below(now.pairs.size)
-    if now.pairs[pair].owner != seat or now.pairs[pair].is_finished() { continue }
-    if rng.chance(0.3) { return now.advance(pair) }
-    if rng.chance(0.1) { return Move { pair, steps: [:drill] } }
-    return Move { pair, steps: List.filled_by(rng.between(1, 3), _ => Step.all[rng.below(4)]) }
-  }
-}
-
-fn accepted(now: Board, seat: Seat, move: Move) -> Board? {
-  now.after(seat, move) catch Refusal(_) { return none }
-}
 
 // Plays random moves to the end, and shows each of them to `watch`.
 fn play_out(
@@ -32,7 +17,7 @@ fn play_out(
 ) -> Board {
   var seat = first
   while not now.is_finished() {
-    move = random_move(now, seat, edit rng)
+    move = plausible_move(now, seat, edit rng)
     next = accepted(now, seat, move)
     watch(now, seat, move, next)
     now = next else continue

@@ -1,6 +1,7 @@
 import random
 import ./deal
-import ./grid { Point, Step }
+import ./grid { Point }
+import ./random_moves { careless_move }
 import ./sketch { board_with, routed, steps, top }
 
 const noon = Moment.epoch() + 12h
@@ -147,21 +148,10 @@ test "whatever the players try, the game ends with every pair joined" (seed: u16
   var game = started(Game("ann", "bo", deal.deal(:small, seed))), rng = random.new(seed)
   pads = game.board.pairs.map(pair => (pair.start(), pair.end()))
   while game.phase is :playing(turn) {
-    pair = rng.below(pads.size)
-    if game.board.pairs[pair].owner != turn.seat or game.board.pairs[pair].is_finished() {
-      continue
-    }
-
-    if rng.chance(0.2) {
-      game.play(turn.seat, game.turn_number(), game.board.advance(pair), noon)
-    } else {
-      wild = List.filled_by(rng.between(1, 3), _ => Step.all[rng.below(5)])
-      game.play(
-        turn.seat,
-        game.turn_number(),
-        Move { pair, steps: wild },
-        noon,
-      ) catch board.Refusal(_) {}
+    move = careless_move(game.board, turn.seat, edit rng)
+    is_advance = move == game.board.advance(move.pair)
+    game.play(turn.seat, game.turn_number(), move, noon) catch board.Refusal(_) {
+      expect not is_advance
     }
   }
 

@@ -4,9 +4,10 @@ import random { Rng }
 import ./board { Board, Move, Refusal }
 import ./deal
 import ./game { Game, WaitingFor }
-import ./grid { Point, Step }
+import ./grid { Point }
 import ./orders { Dropped }
 import ./pair { Seat }
+import ./random_moves { open_pairs, playable_move }
 
 // `from` is the point where its player meant the move to start.
 data Note { move: Move, from: Point }
@@ -112,26 +113,12 @@ fn Model.first_refusal(self, seat: Seat) -> Refusal? {
   none
 }
 
-fn open_pairs(board: Board, seat: Seat) -> List<Int> {
-  List
-    .filled_by(board.pairs.size, i => i)
-    .filter(i => board.pairs[i].owner == seat and not board.pairs[i].is_finished())
-}
-
-// A wild move if the board takes one, or else an advance.
-fn any_move(board: Board, seat: Seat, edit rng: Rng) -> Move {
-  pair = rng.choice(open_pairs(board, seat)) else panic("the player has finished")
-  wild = Move { pair, steps: List.filled_by(rng.between(1, 3), _ => Step.all[rng.below(5)]) }
-  _ = board.after(seat, wild) catch _ { return board.advance(pair) }
-  wild
-}
-
 fn leave_any_orders(edit model: Model, edit real: Game, seat: Seat, edit rng: Rng) {
   var board = copy real.board
   var sheet = Sheet { at_once: rng.chance(0.5), left_on_turn: real.turn_number() }
   for _ in 0..rng.below(9) {
     if not board.has_work_for(seat) { break }
-    move = any_move(board, seat, edit rng)
+    move = playable_move(board, seat, edit rng)
     sheet.notes.push(Note { move, from: board.pairs[move.pair].tip() })
     board = board.after(seat, move)
   }
@@ -173,7 +160,7 @@ fn play_out(seed: Int) -> Set<Text> {
       model.miss_the_day(turn.seat, turn.ends)
     } else {
       ordered = rng.choice(real.orders_of(turn.seat).moves).map(move => copy move)
-      other = any_move(real.board, turn.seat, edit rng)
+      other = playable_move(real.board, turn.seat, edit rng)
       move = if rng.chance(0.7) { ordered else other } else { other }
       real.play(turn.seat, number, move, soon) catch _ { continue }
       model.play_by_hand(turn.seat, move, soon)

@@ -1,10 +1,10 @@
 // Tests the router on the real sizes, where an exhaustive search is out of reach. Each board is
 // first finished without the router, so a way is known to exist, and every refusal is a miss.
 import random { Rng }
-import ./board { Board, Move, Refusal }
 import ./deal { BoardSize }
 import ./grid { Point, Side, Step, Width }
 import ./pair { Pair }
+import ./random_moves { accepted }
 import ./router { Job }
 import ./sketch { board_with }
 
@@ -83,11 +83,7 @@ fn lay_planted(size: BoardSize, seed: Int) -> Int? {
     if plan.pairs[i].is_finished() { continue }
     move = plan.advance(i)
     if not board.pairs[i].holds(move.steps) { reroutes += 1 }
-    board = board.after(planted[i].owner, move) catch Refusal(why) {
-      expect why == :no_way_to_finish
-      return none
-    }
-
+    board = try accepted(board, planted[i].owner, move, expected: [:no_way_to_finish])
     plan = plan.after_advance(i)
   }
 

@@ -50,7 +50,7 @@ pub data Shown is Json {
 
 pub const no_orders = ShownOrders { at_once: false, moves: [], dropped: [] }
 
-pub const step_names: List<Text> = ["north", "east", "south", "west", "drill"]
+const step_names: List<Text> = ["north", "east", "south", "west", "drill"]
 
 fn Spot.after(self, step: Str) -> Spot {
   match step {

@@ -1,8 +1,9 @@
 import random
-import ./board { Board, Move, Refusal }
+import ./board { Board, Move }
 import ./deal { BoardSize }
-import ./grid { Coordinate, Side }
+import ./grid { Side }
 import ./pair { Pair }
+import ./random_moves { accepted, fixed_points, layable_move }
 import ./sketch { board_with, bottom, routed, top }
 
 fn unrouted(start: Point, end: Point) -> Job { Job { copper: [start], end } }
@@ -97,38 +98,6 @@ test "on crowded little boards it finds sound routes whenever an exhaustive sear
   expect 100 < possible < 500  // Both answers came up often.
 }
 
-// A random move on an unfinished pair, and the copper that it would leave. It's none if that copper
-// can't be laid.
-fn wild_move(now: Board, edit rng: random.Rng) -> (Move, List<Point>)? {
-  position = rng.below(now.pairs.size)
-  (pair, first) = (now.pairs[position], Step.all[rng.below(5)])
-  var steps: List<Step> = [first], copper = copy pair.copper()
-  while first != :drill and steps.size < 3 and rng.chance(0.6) {
-    steps.push(Step.all[rng.below(4)])
-  }
-
-  for step in steps {
-    tip = copper[copper.size - 1]
-    next = try tip.after(step)
-    if tip == pair.end() or not next.is_within(now.width) or copper.has(next) { return none }
-    if next != pair.end() and fixed_points(now).has(next) { return none }
-    copper.push(next)
-  }
-
-  (Move { pair: position, steps }, copper)
-}
-
-fn fixed_points(now: Board) -> List<Point> {
-  now.pairs.flat_map(pair => pair.copper() + [pair.end()])
-}
-
-fn accepted(now: Board, move: Move) -> Board? {
-  now.after(now.pairs[move.pair].owner, move) catch Refusal(why) {
-    expect why == :no_way_to_finish
-    return none
-  }
-}
-
 test "with copper laid on little boards, it misses few moves that an exhaustive search finds" {
   // Negotiation doesn't try everything, so it misses two of these moves however long it goes on.
   (width, known_misses) = each((3, 0), (4, 2))
@@ -138,13 +107,13 @@ test "with copper laid on little boards, it misses few moves that an exhaustive 
     routes = find_routes(width, pads.chunks(2).map(two => unrouted(two[0], two[1]))) else continue
     var now = board_with(width, routes.map(route => Pair { owner: :tin, route }))
     for _ in 0..100 {
-      (move, copper) = wild_move(now, edit rng) else continue
+      (move, copper) = layable_move(now, edit rng) else continue
       var ends = now.pairs.map(pair => (pair.tip(), pair.end()))
       ends[move.pair].0 = copper[copper.size - 1]
       ends.retain(((tip, end)) => tip != end)
       var taken = Set.of(fixed_points(now) + copper)
 
-      next = accepted(now, move)
+      next = accepted(now, now.pairs[move.pair].owner, move, expected: [:no_way_to_finish])
       is_possible = ends.is_empty() or can_finish(width, ends[0].0, ends, edit taken)
       if next is some(it) {
         expect is_possible
@@ -199,8 +168,8 @@ test "on dealt boards, a move that's in nobody's way is accepted, and no held ro
   for seed in 0..games {
     var rng = random.new(seed), now = deal.deal(size, seed)
     for _ in 0..20 * size.width * size.pairs_each {
-      (move, copper) = wild_move(now, edit rng) else continue
-      next = accepted(now, move)
+      (move, copper) = layable_move(now, edit rng) else continue
+      next = accepted(now, now.pairs[move.pair].owner, move, expected: [:no_way_to_finish])
       if cost_to_finish(now, move.pair, copper) is not none {
         expect next is not none
         harmless += 1

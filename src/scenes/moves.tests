@@ -3,6 +3,7 @@ import random
 import tasks
 import server/scenarios { day, wait }
 import /src/main { with_server }
+import /src/random_moves { wild_steps }
 import /src/referee { Shown }
 import ./helpers {
   Duel, advance_body, advance_to_the_end, duel_between, is_refused, move_body, orders_body, shown,
@@ -25,7 +26,7 @@ fn try_wild_move(duel: Duel, game: Shown, edit rng: random.Rng) -> (Shown, Text)
   turn = game.turn else panic("the game is over")
   open = game.pairs.filter(pair => pair.owner == turn.seat and pair.advance is not none)
   pair = rng.choice(if rng.chance(0.1) { game.pairs } else { open }) else panic("there's no pair")
-  wild = List.filled_by(rng.between(1, 3), _ => referee.step_names[rng.below(5)])
+  wild = wild_steps(edit rng).map(step => copy step.name)
   steps = if rng.chance(0.15) { pair.advance else wild } else { wild }
 
   mover = if turn.seat == "copper" { duel.ann } else { duel.bo }
