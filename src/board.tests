@@ -1,4 +1,4 @@
-import ./sketch { board_with, bottom, routed, steps, top }
+import ./sketch { board_with, bottom, on_pair, routed, top }
 
 test "routes may cross on opposite sides, or run side by side" {
   across = routed(:copper, top(0, 2), "eeee")
@@ -23,15 +23,13 @@ test "a route may not leave the board, meet itself or jump" {
   expect not is_sound(5, [Pair { owner: :tin, route: [top(0, 0), far] }])
 }
 
-fn move(pair: Size, letters: Str) -> Move { Move { pair, steps: steps(letters) } }
-
 // Copper's pair runs east along row 1, and tin's runs east along row 2.
 fn two_lanes() -> Board {
   board_with(6, [routed(:copper, top(1, 1), "eeee"), routed(:tin, top(0, 2), "eeeee")])
 }
 
 test "a move across a rival's held route lengthens it" {
-  next = two_lanes().after(:copper, move(0, "ss"))
+  next = two_lanes().after(:copper, on_pair(0, "ss"))
   expect next.pairs[0].copper() == [top(1, 1), top(1, 2), top(1, 3)]
   expect next.pairs[1].copper() == [top(0, 2)] and next.pairs[1].end() == top(5, 2)
   expect next.pairs[1].route != two_lanes().pairs[1].route
@@ -42,40 +40,43 @@ test "where either player could take the detour, the mover does, in either seat"
   seat = each(Seat.all)
   (own, rivals) = (routed(seat, top(1, 2), "nneeess"), routed(seat.rival(), top(3, 1), "ss"))
   board = board_with(6, if seat == :copper { [own, rivals] } else { [rivals, own] })
-  expect board.after(seat, move(if seat == :copper { 0 } else { 1 }, "e")).pairs.has(rivals)
+  expect board.after(seat, on_pair(if seat == :copper { 0 } else { 1 }, "e")).pairs.has(rivals)
 }
 
 test "a turn is one to three units of track, or one hole" {
-  expect two_lanes().after(:copper, move(0, each("n", "ne", "nee", "d"))).pairs[0].laid > 1
-  expect two_lanes().after(:copper, move(0, each("", "eeee", "ed", "de", "dd"))) fails :not_one_turn
+  expect two_lanes().after(:copper, on_pair(0, each("n", "ne", "nee", "d"))).pairs[0].laid > 1
+  expect two_lanes()
+    .after(:copper, on_pair(0, each("", "eeee", "ed", "de", "dd"))) fails :not_one_turn
 }
 
 test "a move is on the player's own pair, and stays on the board" {
-  expect two_lanes().after(:copper, move(each(1, 2), "e")) fails :not_your_pair
-  expect two_lanes().after(:copper, move(0, each("nn", "ww"))) fails :off_the_board
-  expect two_lanes().after(:tin, move(1, "sss")).after(:tin, move(1, "s")) fails :off_the_board
+  expect two_lanes().after(:copper, on_pair(each(1, 2), "e")) fails :not_your_pair
+  expect two_lanes().after(:copper, on_pair(0, each("nn", "ww"))) fails :off_the_board
+  expect two_lanes()
+    .after(:tin, on_pair(1, "sss"))
+    .after(:tin, on_pair(1, "s")) fails :off_the_board
 }
 
 test "new copper can't touch a pad, a track or itself" {
-  expect two_lanes().after(:copper, move(0, each("ws", "ew", "eew"))) fails :touches_copper
-  laid = two_lanes().after(:copper, move(0, "eee"))
-  expect laid.after(:tin, move(1, "een")) fails :touches_copper
-  expect laid.after(:copper, move(0, "se")) fails :touches_copper
+  expect two_lanes().after(:copper, on_pair(0, each("ws", "ew", "eew"))) fails :touches_copper
+  laid = two_lanes().after(:copper, on_pair(0, "eee"))
+  expect laid.after(:tin, on_pair(1, "een")) fails :touches_copper
+  expect laid.after(:copper, on_pair(0, "se")) fails :touches_copper
 }
 
 test "a track may pass under a track, but not under a hole, and a hole can't come up through one" {
-  under = two_lanes().after(:tin, move(1, "d"))
-  expect under.after(:tin, move(1, "nee")).pairs[1].tip() == bottom(2, 1)
-  expect under.after(:copper, move(0, "d")).after(:tin, move(1, "nee")) fails :touches_copper
-  expect under.after(:tin, move(1, "ne")).after(:tin, move(1, "d")) fails :touches_copper
+  under = two_lanes().after(:tin, on_pair(1, "d"))
+  expect under.after(:tin, on_pair(1, "nee")).pairs[1].tip() == bottom(2, 1)
+  expect under.after(:copper, on_pair(0, "d")).after(:tin, on_pair(1, "nee")) fails :touches_copper
+  expect under.after(:tin, on_pair(1, "ne")).after(:tin, on_pair(1, "d")) fails :touches_copper
 }
 
 test "a track ends at its second pad" {
-  nearly = two_lanes().after(:copper, move(0, "eee"))
-  expect nearly.after(:copper, move(0, "en")) fails :pair_is_finished
-  done = nearly.after(:copper, move(0, each("e", "nes")))
+  nearly = two_lanes().after(:copper, on_pair(0, "eee"))
+  expect nearly.after(:copper, on_pair(0, "en")) fails :pair_is_finished
+  done = nearly.after(:copper, on_pair(0, each("e", "nes")))
   expect done.pairs[0].is_finished() and not done.has_work_for(:copper)
-  expect done.after(:copper, move(0, "n")) fails :pair_is_finished
+  expect done.after(:copper, on_pair(0, "n")) fails :pair_is_finished
 }
 
 test "a move that would wall in a pair is refused, even the player's own" {
@@ -88,13 +89,13 @@ test "a move that would wall in a pair is refused, even the player's own" {
     routed(:tin, top(0, 1), "ss"),
   ])
 
-  expect board.after(:copper, move(0, "w")) fails :no_way_to_finish
+  expect board.after(:copper, on_pair(0, "w")) fails :no_way_to_finish
 }
 
 test "advancing stops before a hole, and then drills it" {
   var board = board_with(6, [routed(:tin, top(0, 0), "eeeedssd")])
   for letters in ["eee", "e", "d", "ss", "d"] {
-    expect board.advance(0) == move(0, letters)
+    expect board.advance(0) == on_pair(0, letters)
     board = board.after(:tin, board.advance(0))
   }
 

@@ -2,7 +2,7 @@ import random
 import ./deal
 import ./grid { Point }
 import ./random_moves { careless_move }
-import ./sketch { board_with, routed, steps, top }
+import ./sketch { board_with, on_pair, routed, top }
 
 const noon = Moment.epoch() + 12h
 
@@ -71,7 +71,7 @@ test "players alternate until one has finished, and the finished board decides t
   }
 
   expect game.phase is :finished and game.winner() == :copper
-  expect game.play(:tin, 5, Move { pair: 1, steps: steps("s") }, noon) fails OutOfTurn.game_is_over
+  expect game.play(:tin, 5, on_pair(1, "s"), noon) fails OutOfTurn.game_is_over
 }
 
 test "the higher score wins, whoever finishes first, and equal scores are a draw" {
@@ -94,20 +94,20 @@ test "the service leaves a game alone until its deadline, and then passes the tu
 
   now = noon + each(24h, 1000h)
   game.play_overdue_turn(now)
-  move = Move { pair: 0, steps: steps("ee") }
+  move = on_pair(0, "ee")
   expect game.history == [Played { seat: :copper, move, at: now, by_service: true }]
   expect game.phase == :playing(Turn { seat: :tin, ends: now + 24h })
 }
 
 fn leave(edit game: Game, seat: Seat, pair: Size, turns: [Str]) {
-  wanted = turns.map(letters => some(Move { pair, steps: steps(letters) }))
+  wanted = turns.map(letters => some(on_pair(pair, letters)))
   game.leave_orders(seat, game.plan(seat, game.turn_number(), wanted), at_once: true)
 }
 
 test "an order that's due waits if its player leaves new ones first, but not if the rival does" {
   var game = started(short_game())
   leave(edit game, :tin, 1, ["e"])
-  game.play(:copper, 1, Move { pair: 0, steps: steps("e") }, noon)
+  game.play(:copper, 1, on_pair(0, "e"), noon)
   seat = each(Seat.all)
   leave(edit game, seat, Int(seat), ["e"])
   game.play_due_order(noon)
@@ -124,7 +124,7 @@ test "a player who goes on alone isn't held back by rerouting themselves" {
 
 test "orders are refused if a move was played after they were tried" {
   var game = started(short_game())
-  plan = game.plan(:copper, 1, [Move { pair: 0, steps: steps("e") }])
+  plan = game.plan(:copper, 1, [on_pair(0, "e")])
   game.play(:copper, 1, plan.moves[0], noon)
   expect game.leave_orders(:copper, plan, at_once: false) fails OutOfTurn.wrong_turn_number
 }

@@ -1,5 +1,5 @@
-// Helpers for writing small boards in tests.
-import ./board { Board }
+// Helpers for writing small boards and moves in tests.
+import ./board { Board, Move }
 import ./grid { Coordinate, Point, Step, Width }
 import ./pair { Pair, Seat }
 
@@ -12,6 +12,8 @@ pub fn steps(letters: Str) -> List<Step> {
     Step.all.first_where(step => step.name[0] == letter) else panic("no step has that letter")
   })
 }
+
+pub fn on_pair(pair: Size, letters: Str) -> Move { Move { pair, steps: steps(letters) } }
 
 // A pair whose route follows `letters` from `start`.
 pub fn routed(owner: Seat, start: Point, letters: Str, laid: Size = 1) -> Pair {

@@ -2,7 +2,7 @@
 import ./deal
 import ./game { Phase, Turn, forged }
 import ./orders { Dropped }
-import ./sketch { board_with, routed, steps, top }
+import ./sketch { board_with, on_pair, routed, top }
 
 // Returns whether the rules let `user_id` replace the game `was` with `now`.
 fn is_allowed(user_id: Str, was: Game?, now: Game?, elapsed: Duration = 0s) -> Bool {
@@ -180,8 +180,6 @@ fn may_leave(move: Move, board: Board, by_service: Bool = false, seat: Seat = :c
 
   is_allowed(if by_service { "" } else { "ann" }, two_lanes(), next, 24h)
 }
-
-fn on_pair(pair: Size, letters: Str) -> Move { Move { pair, steps: steps(letters) } }
 
 test "a move lays just its own steps, and the old copper and pads stay" {
   expect may_leave(on_pair(0, "e"), board_with(8, [ann_pair("eeeeee", laid: 4), bo_pair()]))
