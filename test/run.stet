@@ -5,40 +5,16 @@
 import exec
 import json { Json }
 import random
-import settings
 import tasks
 import web
+import ./built_server { Game, Move, challenge_body, sign_up, start_game }
 
-data Login is Json { name: Text, password: Text }
-data Joined is Json { token: Text }
-data Turn is Json { number: Int, seat: Text }
-data Pair is Json { name: Text, owner: Text, advance: List<Text>? }
-data Played { at: Moment, by_order: Bool }
-data Game is Json { id: Text, status: Text, turn: Turn?, pairs: List<Pair>, moves: List<Played> }
-data Move is Json { turn: Int, pair: Text, steps: List<Text> }
 data Order { pair: Text, steps: List<Text> }
 data Orders is Json { turn: Int, at_once: Bool, moves: List<Order> }
 data Listed { id: Text }
 data Page is Json { games: List<Listed>, next: Text? }
 
 const directions: List<Text> = ["north", "east", "south", "west"]
-
-// Starts the server, and waits until it says that it's ready.
-fn start() -> exec.Child {
-  program = settings.program("PROGRAM") else panic("PROGRAM isn't set")
-  options = exec.Start { output: :pipe, error: :inherit, overrides: exec.any_environment() }
-  :started(server) = exec.start(program, options) else panic("the server didn't start")
-  if Exec.stream(server, :output)?.next() is none { panic("the server didn't start") }
-  server
-}
-
-fn sign_up(name: Str) -> web.Client {
-  url = settings.url("URL") else panic("URL isn't set")
-  var api = web.Client { site: web.site(url) }
-  login = Login { name, password: "a long password" }
-  api.auth = web.bearer_from_secret(api.post_json<Joined>("/join", json.encode(login)).token, url)
-  api
-}
 
 // Returns none if the move is refused.
 fn try_move(player: web.Client, id: Str, move: Move) -> Game? {
@@ -52,9 +28,7 @@ fn try_move(player: web.Client, id: Str, move: Move) -> Game? {
 // Returns one of the players, and the finished game.
 fn play_duel(number: Int) -> (web.Client, Game) {
   (copper, tin) = (sign_up("copper{number}"), sign_up("tin{number}"))
-  challenge = json.object().put("rival", "copper{number}").put("size", "large").finish()
-  id = tin.post_json<Game>("/games", challenge).id
-  var game = copper.post_json<Game>("/games/{id}/accept", "\{}"), rng = random.new(number)
+  var game = start_game(copper, "copper{number}", tin, "large"), rng = random.new(number)
   while game.turn is some(turn) {
     player = if turn.seat == "copper" { copper } else { tin }
     unfinished = game.pairs.filter(pair => pair.owner == turn.seat and pair.advance is not none)
@@ -66,8 +40,8 @@ fn play_duel(number: Int) -> (web.Client, Game) {
     }
 
     safe = Move { ..wild, steps: pair.advance else panic("the pair is unfinished") }
-    game = try_move(player, id, wild)
-      else try_move(player, id, safe)
+    game = try_move(player, game.id, wild)
+      else try_move(player, game.id, safe)
       else panic("an advance was refused")
   }
 
@@ -79,7 +53,7 @@ fn time_large_challenges() {
   (_, challenger) = (sign_up("idle"), sign_up("picky"))
   for _ in 0..200 {
     sent = Clock.monotonic()
-    id = challenger.post_json<Game>("/games", `{"rival":"idle","size":"large"}`).id
+    id = challenger.post_json<Game>("/games", challenge_body("idle", "large")).id
     if Clock.monotonic() - sent > 1s { panic("a challenge took over a second") }
     _ = challenger.request("/games/{id}", web.Request { method: "DELETE" })
   }
@@ -116,8 +90,8 @@ fn leave_orders(player: web.Client, game: Game, seat: Str, is_wild: Bool) -> Lis
 
 fn time_orders() {
   (copper, tin) = (sign_up("hasty"), sign_up("hastier"))
-  id = tin.post_json<Game>("/games", `{"rival":"hasty","size":"large"}`).id
-  var game = copper.post_json<Game>("/games/{id}/accept", "\{}")
+  var game = start_game(copper, "hasty", tin, "large")
+  id = copy game.id
   _ = leave_orders(copper, game, "copper", is_wild: true)
   coppers = leave_orders(copper, game, "copper", is_wild: false)
   tins = leave_orders(tin, game, "tin", is_wild: false)
@@ -140,8 +114,7 @@ fn time_orders() {
 fn time_buried_game() {
   (copper, tin) = (sign_up("veteran"), sign_up("regular"))
   ids = List.filled_by(2_000, i => {
-    id = tin.post_json<Game>("/games", `{"rival":"veteran","size":"small"}`).id
-    _ = copper.post_json<Game>("/games/{id}/accept", "\{}")
+    id = start_game(copper, "veteran", tin, "small").id
     if i > 0 { _ = copper.post_json<Game>("/games/{id}/resign", "\{}") }
     id
   })
@@ -155,14 +128,14 @@ fn time_buried_game() {
 }
 
 fn main() {
-  var server = start()
+  var server = built_server.start(log: :inherit)
   time_large_challenges()
   time_orders()
   time_buried_game()
   duels = tasks.map_index(4, play_duel)
 
   _ = exec.stop(server, :kill, 0s)
-  server = start()
+  server = built_server.start(log: :inherit)
   for (player, game) in duels {
     if player.get_json<Game>("/games/{game.id}") != game { panic("a game is lost") }
     if not player.get("/games/{game.id}/board").text().contains("finished") {
@@ -170,5 +143,5 @@ fn main() {
     }
   }
 
-  if exec.stop(server, :term, 10s) is not :exited(0) { panic("the server didn't stop cleanly") }
+  built_server.stop(server)
 }
