@@ -55,13 +55,12 @@ These are the ones that neither SPEC.md nor README.md gives.
 ### Challenges and accounts
 - A member can challenge any other by name, and can have only one challenge waiting for each rival.
 - A challenge never fails for want of a level board, and is answered within a second at any size.
-- A member can start 2,000 games. Challenges that were called off don't count.
 - A game that has started is never deleted.
 - A name belongs to whoever signs up with it first, whatever its capitals. Nothing verifies one,
   even an email address.
 - A password can't be the member's own name, at sign-up or later. It can be the same as the old one.
 - Only sign-ups, logins, waiting challenges, started games and idempotency keys are rationed.
-- A key counts for 24 hours from its write, and not by the calendar. A refused write uses no key.
+- A key counts for 24 hours from its write, and not by the calendar.
 
 ### Which refusal comes first
 - A move on a pair whose name isn't one letter from A to Z gets 422 `not_your_pair`, whoever's turn
